@@ -1,0 +1,39 @@
+// Invented words, and how they split into syllables.
+
+// A word is spelled in lower-case ASCII, with one letter for each sound.
+pub type Word = List<u8>
+
+pub fn is_vowel(letter: u8) -> Bool { letter is 'a' | 'e' | 'i' | 'o' | 'u' }
+
+// Each vowel makes one syllable.
+pub fn syllable_count(word: [u8]) -> Size { word.count(letter => is_vowel(letter)) }
+
+// Splits off the first syllable. The next one begins with the consonant just before its vowel, or
+// with that vowel if there's no such consonant. The rest is empty if there's only one syllable.
+pub fn cut_first_syllable(word: [u8]) -> ([u8], [u8]) {
+  first = word.find_where(letter => is_vowel(letter)) else return (word, word[word.size..])
+  for at in first + 1..word.size {
+    if is_vowel(word[at]) {
+      start = if at - 1 > first { at - 1 } else { at }
+      return (word[..start], word[start..])
+    }
+  }
+
+  (word, word[word.size..])
+}
+
+pub fn syllables(word: [u8]) -> List<Word> {
+  var parts = List<Word>(), rest = word
+  while not rest.is_empty() {
+    (part, after) = cut_first_syllable(rest)
+    parts.push(part)
+    rest = after
+  }
+
+  parts
+}
+
+pub fn spelling(word: [u8]) -> Text { word.utf8_lossy() }
+
+// Spells the word with a dot between its syllables.
+pub fn dotted(word: [u8]) -> Text { syllables(word).map(part => spelling(part)).join("·") }
