@@ -1,0 +1,51 @@
+// A history is a list of events: fashions that swept the city, and words that joined late.
+import ./fashions { Fashion }
+import ./words { Word }
+
+pub data Card { name: Text, fashion: Fashion }
+
+// A late word is named by its meaning, which is the one thing about it that never changes.
+pub type Event = change(Card) | arrival(meaning: Text)
+
+// A word as it was first heard. A late one isn't in the earlier glossary.
+pub data Origin { meaning: Text, word: Word, is_late: Bool = false }
+
+// The word after every card among these events has been applied to it, in order.
+pub spec fn changed_by(word: Word, events: [Event]) -> Word {
+  require word.size <= Size.max_items()
+  claim result.size <= Size.max_items()
+
+  last = events.last() else return word
+  before = changed_by(word, events[..events.size - 1])
+  if last is :change(card) { card.fashion.apply(before) } else { before }
+}
+
+// Returns the word's form after these events, or none if it hasn't joined yet.
+pub fn Origin.after(self, events: [Event]) -> Word? {
+  // A word of the earlier glossary meets every card.
+  claim if not @is_late { result == changed_by(@word, events) }
+
+  // A late word meets every card after its arrival, and none before it.
+  claim if @is_late {
+    match events.find(:arrival(@meaning)) {
+      some(joined) => result == changed_by(@word, events[joined + 1..])
+      none => result is none
+    }
+  }
+
+  start = if @is_late { (try events.find(:arrival(@meaning))) + 1 } else { 0 }
+  apply_cards(@word, events[start..])
+}
+
+fn apply_cards(word: Word, events: [Event]) -> Word {
+  claim result == changed_by(word, events)
+
+  var form = word
+  for at, event in events {
+    invariant form == changed_by(word, events[..at])
+
+    if event is :change(card) { form = card.fashion.apply(form) }
+  }
+
+  form
+}
