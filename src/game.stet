@@ -1,0 +1,60 @@
+// One puzzle in play. This module knows nothing about the screen.
+import ./history { Event }
+import ./puzzle { Puzzle, reproduces }
+
+pub type Direction = earlier | later
+
+// `timeline` is the player's order. She's looking at the city after its first `step` events, and
+// the last of those is the one that she can pick up.
+pub type Game {
+  pub readonly puzzle: Puzzle,
+  pub readonly timeline: List<Event>,
+  pub readonly step: Size = 0,
+  pub readonly is_holding: Bool = false,
+}
+  // No card or late word is ever lost or doubled.
+  claim is_permutation(@timeline, @puzzle.history)
+  claim @step <= @timeline.size and (@step >= 1 or not @is_holding)
+
+pub fn Game.new(take puzzle: Puzzle) -> Game {
+  claim not reproduces(result.timeline, result.puzzle.entries)
+
+  Game { timeline: puzzle.dealt, puzzle }
+}
+
+pub fn Game.is_won(self) -> Bool {
+  claim result == reproduces(@timeline, @puzzle.entries)
+
+  @puzzle.is_solved_by(@timeline)
+}
+
+// The event at the current step, or none at the earlier glossary.
+pub fn Game.current_event(self) -> read Event? { @timeline.get(@step - 1) }
+
+pub fn Game.pick_up_or_put_down(edit self) { @is_holding = not @is_holding and @step >= 1 }
+
+// Steps through time, and takes along the event that she's holding. It stops at either end.
+pub fn Game.move(edit self, direction: Direction) {
+  // Only looking never changes the order.
+  claim if not old @is_holding { @timeline == old @timeline }
+
+  next = if direction is :earlier { @step - 1 } else { @step + 1 }
+  first = if @is_holding { 1 } else { 0 }
+  if not first <= next <= @timeline.size { return }
+
+  if @is_holding {
+    @timeline.swap(@step - 1, next - 1)
+
+    // She lets go at a win, so that one key too many can't spoil it.
+    if @puzzle.is_solved_by(@timeline) { @is_holding = false }
+  }
+
+  @step = next
+}
+
+pub fn Game.move_to_end(edit self, direction: Direction) {
+  was_holding = @is_holding
+  for _ in 0..@timeline.size {
+    if @is_holding == was_holding { @move(direction) }
+  }
+}

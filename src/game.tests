@@ -1,0 +1,50 @@
+import ./samples { clip, ending, lisp, sample_puzzle, tram }
+
+// In `keys`, u and d move earlier and later, U and D go to an end, and a dot picks up or puts down.
+fn after(keys: Str) -> Game {
+  var game = Game.new(sample_puzzle())
+  for key in keys.chars {
+    match key {
+      'u' => game.move(:earlier)
+      'd' => game.move(:later)
+      'U' => game.move_to_end(:earlier)
+      'D' => game.move_to_end(:later)
+      else => game.pick_up_or_put_down()
+    }
+  }
+
+  game
+}
+
+test "stepping stops at both ends, and leaves the order alone" {
+  expect after("u").step == 0 and after("u").current_event() is none
+  expect after("dd").current_event() == clip
+  expect after("dddddd").step == 4 and after("D").step == 4 and after("DU").step == 0
+  expect after("dddduu").timeline == sample_puzzle().dealt
+}
+
+test "the earlier glossary can't be picked up, and nothing goes before it" {
+  expect not after(".").is_holding
+  expect after("dd.uuu").timeline == [clip, ending, lisp, tram] and after("dd.uuu").step == 1
+}
+
+test "an event that's held moves along until it's put down" {
+  expect after("d.dd.d").timeline == [clip, lisp, ending, tram]
+  expect after("D.U").timeline == [tram, ending, clip, lisp]
+}
+
+test "a win puts the card down" {
+  expect not after("d.dd").is_won()
+  game = after("d.ddduu")
+  expect game.is_won() and not game.is_holding and game.step == 2
+}
+
+test "an order that isn't the real one wins too" {
+  expect after("ddd.uu.d.dd").timeline == [lisp, clip, tram, ending]
+  expect after("ddd.uu.d.dd").is_won()
+}
+
+test "carrying an event to an end stops at a win" {
+  game = after("d.dd.d.U")
+  expect game.timeline == [clip, lisp, tram, ending] and game.step == 3
+}
