@@ -1,5 +1,5 @@
 // A puzzle: two glossaries, and the events that came between them.
-import ./history { Event, Origin }
+import ./history { Card, Event, Origin }
 import ./words { Word }
 
 // One word of the puzzle. `target` is its spelling in the later glossary.
@@ -54,4 +54,10 @@ fn explains_all(events: [Event], entries: [Entry]) -> Bool {
 
 pub fn Puzzle.count_explained(self, events: [Event]) -> Size {
   @entries.count(entry => entry.is_explained_by(events))
+}
+
+// Cards are lettered in the order that they're dealt.
+pub fn Puzzle.letter(self, card: Card) -> Char {
+  position = @dealt.find(:change(card)) else panic("the card is one of this puzzle's")
+  Char('A' + u8(position))
 }

@@ -1,0 +1,123 @@
+// Draws the timeline and the glossary.
+import extra/tui { Frame, Style }
+import ./app { App }
+import ./game { Game }
+import ./puzzle { Entry }
+import ./words { spelling }
+
+pub const columns = 80
+
+const plain = Style {}
+const muted = Style { dim: true }
+const heading = Style { bold: true, underline: true }
+const card_style = Style { color: :cyan }
+const late_style = Style { color: :magenta }
+const held_style = Style { color: :yellow, bold: true, reverse: true }
+const right_style = Style { color: :green, bold: true }
+const wrong_style = Style { color: :red }
+
+// Where each column of the timeline starts.
+const letter_at = 3
+const name_at = 6
+const rule_at = 25
+const story_at = 61
+
+// Where each column of the glossary starts.
+const meaning_at = 3
+const earlier_at = 12
+const now_at = 26
+const outcome_at = 51
+const later_at = 65
+const verdict_at = 78
+
+// The rows that the board takes if it has no blank ones.
+pub fn min_rows(game: Game) -> Int { 4 + game.timeline.size + game.puzzle.entries.size }
+
+pub fn draw(edit frame: Frame, app: App) {
+  gap = if frame.rows >= min_rows(app.game) + 3 { 1 } else { 0 }
+  draw_title(edit frame, app)
+  draw_timeline(edit frame, 1 + gap, app)
+  draw_glossary(edit frame, 3 + app.game.timeline.size + 2 * gap, app)
+}
+
+fn draw_title(edit frame: Frame, app: App) {
+  bar = Style { reverse: true }
+  place = "Level {app.level.number()}: {app.level.title}, puzzle {app.seed}"
+  frame.put(0, 0, " ".repeat(columns), bar)
+  frame.put(1, 0, "How the Slang Got That Way", Style { ..bar, bold: true })
+  frame.put(columns - 1 - place.size, 0, place, bar)
+}
+
+// Each row of the timeline is a step, and the first is the earlier glossary.
+fn draw_timeline(edit frame: Frame, top: Int, app: App) {
+  game = app.game
+  frame.put(
+    letter_at,
+    top,
+    "Your timeline, oldest first".pad_end(story_at - letter_at - 2),
+    heading,
+  )
+  for step in 0..=game.timeline.size {
+    row = top + 1 + step
+    (letter, name, rule, style) = match game.timeline.get(step - 1) {
+      none => ("", "Earlier glossary", "", plain)
+      some(:change(card)) =>
+        ("{game.puzzle.letter(card)}", card.name, card.fashion.rule(), card_style)
+      some(:arrival(meaning)) => ("*", "Late word", "the word for '{meaning}' joins", late_style)
+    }
+
+    is_current = step == game.step
+    cursor = if game.is_holding { held_style } else { Style { bold: true, reverse: true } }
+    if is_current {
+      frame.put(1, row, if game.is_holding { "↕" } else { "▸" }, Style { bold: true })
+      frame.put(letter_at - 1, row, " ".repeat(story_at - letter_at - 1), cursor)
+    }
+
+    frame.put(
+      letter_at,
+      row,
+      letter,
+      if is_current { cursor } else { Style { ..style, bold: true } },
+    )
+    frame.put(name_at, row, name, if is_current { cursor } else { style })
+    frame.put(rule_at, row, rule, if is_current { cursor } else { plain })
+  }
+}
+
+fn draw_glossary(edit frame: Frame, top: Int, app: App) {
+  frame.put(meaning_at, top, " ".repeat(verdict_at + 1 - meaning_at), heading)
+  frame.put(meaning_at, top, "Meaning", heading)
+  frame.put(earlier_at, top, "First heard", heading)
+  frame.put(now_at, top, "At this step", heading)
+  frame.put(outcome_at, top, "Ends up as", heading)
+  frame.put(later_at, top, "Later glossary", heading)
+  for index, entry in app.game.puzzle.entries {
+    draw_entry(edit frame, top + 1 + index, entry, app.game)
+  }
+}
+
+fn draw_entry(edit frame: Frame, row: Int, entry: Entry, game: Game) {
+  origin = entry.origin
+  frame.put(meaning_at, row, origin.meaning, plain)
+  if origin.is_late {
+    frame.put(earlier_at, row, "{spelling(origin.word)} *late", late_style)
+  } else {
+    frame.put(earlier_at, row, spelling(origin.word), plain)
+  }
+
+  match origin.after(game.timeline[..game.step]) {
+    some(word) => frame.put(now_at, row, spelling(word), plain)
+    none => frame.put(now_at, row, "(not yet)", muted)
+  }
+
+  outcome = origin.after(game.timeline) else panic("every late word has its arrival")
+  (verdict, style) = if entry.is_explained_by(game.timeline) {
+    ("✓", right_style)
+  } else {
+    ("✗", wrong_style)
+  }
+
+  frame.put(outcome_at, row, spelling(outcome), style)
+  frame.put(later_at, row, spelling(entry.target), Style { bold: true })
+  frame.put(verdict_at, row, verdict, style)
+}
