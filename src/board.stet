@@ -1,8 +1,9 @@
 // Draws the timeline and the glossary.
 import extra/tui { Frame, Style }
 import ./app { App }
+import ./effects { Effect }
 import ./game { Game }
-import ./puzzle { Entry }
+import ./puzzle { Entry, Puzzle }
 import ./words { spelling }
 
 pub const columns = 80
@@ -13,21 +14,23 @@ const heading = Style { bold: true, underline: true }
 const card_style = Style { color: :cyan }
 const late_style = Style { color: :magenta }
 const held_style = Style { color: :yellow, bold: true, reverse: true }
+const changed_style = Style { color: :yellow, bold: true }
 const right_style = Style { color: :green, bold: true }
 const wrong_style = Style { color: :red }
 
 // Where each column of the timeline starts.
-const letter_at = 3
-const name_at = 6
-const rule_at = 25
-const story_at = 61
+const letter_at = 2
+const name_at = 5
+const rule_at = 24
+const story_at = 60
 
 // Where each column of the glossary starts.
-const meaning_at = 3
-const earlier_at = 12
-const now_at = 26
-const outcome_at = 51
-const later_at = 65
+const meaning_at = 2
+const earlier_at = 10
+const now_at = 19
+const chances_at = 45
+const outcome_at = 54
+const later_at = 66
 const verdict_at = 78
 
 // The rows that the board takes if it has no blank ones.
@@ -69,7 +72,7 @@ fn draw_timeline(edit frame: Frame, top: Int, app: App) {
     is_current = step == game.step
     cursor = if game.is_holding { held_style } else { Style { bold: true, reverse: true } }
     if is_current {
-      frame.put(1, row, if game.is_holding { "↕" } else { "▸" }, Style { bold: true })
+      frame.put(0, row, if game.is_holding { "↕" } else { "▸" }, Style { bold: true })
       frame.put(letter_at - 1, row, " ".repeat(story_at - letter_at - 1), cursor)
     }
 
@@ -87,10 +90,11 @@ fn draw_timeline(edit frame: Frame, top: Int, app: App) {
 fn draw_glossary(edit frame: Frame, top: Int, app: App) {
   frame.put(meaning_at, top, " ".repeat(verdict_at + 1 - meaning_at), heading)
   frame.put(meaning_at, top, "Meaning", heading)
-  frame.put(earlier_at, top, "First heard", heading)
+  frame.put(earlier_at, top, "Earlier", heading)
   frame.put(now_at, top, "At this step", heading)
+  frame.put(chances_at, top, "Chances", heading)
   frame.put(outcome_at, top, "Ends up as", heading)
-  frame.put(later_at, top, "Later glossary", heading)
+  frame.put(later_at, top, "Later", heading)
   for index, entry in app.game.puzzle.entries {
     draw_entry(edit frame, top + 1 + index, entry, app.game)
   }
@@ -100,15 +104,12 @@ fn draw_entry(edit frame: Frame, row: Int, entry: Entry, game: Game) {
   origin = entry.origin
   frame.put(meaning_at, row, origin.meaning, plain)
   if origin.is_late {
-    frame.put(earlier_at, row, "{spelling(origin.word)} *late", late_style)
+    frame.put(earlier_at, row, "{spelling(origin.word)}*", late_style)
   } else {
     frame.put(earlier_at, row, spelling(origin.word), plain)
   }
 
-  match origin.after(game.timeline[..game.step]) {
-    some(word) => frame.put(now_at, row, spelling(word), plain)
-    none => frame.put(now_at, row, "(not yet)", muted)
-  }
+  draw_effect(edit frame, row, game.effect_on(origin), game.puzzle)
 
   outcome = origin.after(game.timeline) else panic("every late word has its arrival")
   (verdict, style) = if entry.is_explained_by(game.timeline) {
@@ -120,4 +121,22 @@ fn draw_entry(edit frame: Frame, row: Int, entry: Entry, game: Game) {
   frame.put(outcome_at, row, spelling(outcome), style)
   frame.put(later_at, row, spelling(entry.target), Style { bold: true })
   frame.put(verdict_at, row, verdict, style)
+}
+
+fn draw_effect(edit frame: Frame, row: Int, effect: Effect, puzzle: Puzzle) {
+  match effect {
+    :absent => frame.put(now_at, row, "(not yet)", muted)
+    :joined(word) => frame.put(now_at, row, "{spelling(word)} joins", late_style)
+    :unchanged(word) => frame.put(now_at, row, spelling(word), plain)
+    :changed(change) => {
+      frame.put(now_at, row, "{spelling(change.before)} → ", plain)
+      frame.append(spelling(change.after), changed_style)
+
+      created = if change.created.is_empty() { "" } else { "+" + puzzle.letters(change.created) }
+      frame.put(chances_at, row, created, right_style)
+      if not change.destroyed.is_empty() {
+        frame.append("-" + puzzle.letters(change.destroyed), wrong_style)
+      }
+    }
+  }
 }

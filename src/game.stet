@@ -1,5 +1,6 @@
 // One puzzle in play. This module knows nothing about the screen.
-import ./history { Event }
+import ./effects { Effect }
+import ./history { Event, Origin }
 import ./puzzle { Puzzle, reproduces }
 
 pub type Direction = earlier | later
@@ -30,6 +31,11 @@ pub fn Game.is_won(self) -> Bool {
 
 // The event at the current step, or none at the earlier glossary.
 pub fn Game.current_event(self) -> read Event? { @timeline.get(@step - 1) }
+
+// What the current step does to a word.
+pub fn Game.effect_on(self, origin: Origin) -> Effect {
+  effects.effect_at(@step, @timeline, origin)
+}
 
 pub fn Game.pick_up_or_put_down(edit self) { @is_holding = not @is_holding and @step >= 1 }
 

@@ -61,3 +61,10 @@ pub fn Puzzle.letter(self, card: Card) -> Char {
   position = @dealt.find(:change(card)) else panic("the card is one of this puzzle's")
   Char('A' + u8(position))
 }
+
+// The letters of these cards, once each and in alphabetical order.
+pub fn Puzzle.letters(self, cards: [Card]) -> Text {
+  var letters = cards.map(card => "{@letter(card)}").sorted()
+  letters.dedup()
+  letters.join("")
+}

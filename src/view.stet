@@ -4,6 +4,7 @@ import extra/tui { Key, Style }
 import ./app { App }
 import ./board
 import ./game { Game }
+import ./history { Card }
 
 const status_rows = 2
 const keys_rows = 1
@@ -49,6 +50,7 @@ fn play(edit app: App) {
 fn is_either_pressed(key: Key, other: Key) -> Bool { ui.is_pressed(key) or ui.is_pressed(other) }
 
 fn status(game: Game) {
+  ui.label(step_summary(game), style: Style { color: :yellow })
   if game.is_won() {
     ui.label("Solved! That's how the slang got that way.", style: Style {
       color: :green,
@@ -58,6 +60,31 @@ fn status(game: Game) {
     matching = game.puzzle.count_explained(game.timeline)
     ui.label("Words that match the later glossary: {matching} of {game.puzzle.entries.size}")
   }
+}
+
+fn step_summary(game: Game) -> Text {
+  match game.current_event() {
+    none => "This is how the city spoke at first. Step down to watch each card pass."
+    some(:arrival(meaning)) =>
+      "The word for '{meaning}' joins here, so only the cards below can change it."
+    some(:change(card)) => card_summary(card, game)
+  }
+}
+
+fn card_summary(card: Card, game: Game) -> Text {
+  changes = game.puzzle.entries.filter_map(entry => {
+    if game.effect_on(entry.origin) is :changed(change) { change } else { none }
+  })
+
+  letter = game.puzzle.letter(card)
+  if changes.is_empty() { return "{letter} finds no word to change here." }
+
+  created = game.puzzle.letters(changes.flat_map(change => change.created))
+  destroyed = game.puzzle.letters(changes.flat_map(change => change.destroyed))
+  var summary = "{letter} changes {changes.size.with_noun("word", "words")}."
+  if not created.is_empty() { summary.add(" Chances created: +{created}.") }
+  if not destroyed.is_empty() { summary.add(" Chances destroyed: -{destroyed}.") }
+  summary
 }
 
 fn key_line(game: Game) {

@@ -1,6 +1,11 @@
 // A Session runs the view with no terminal.
+import random
+import ./coining
+import ./deck
 import ./generator { Level }
-import ./samples { sample_puzzle }
+import ./history { Event }
+import ./puzzle { Puzzle }
+import ./samples { lisp, origins, sample_puzzle }
 import ./words
 
 const up = "\x1b[A"
@@ -42,14 +47,31 @@ test "the first screen has the cards and both glossaries" {
   expect has_line(screen, "A Barrow-boy O add -o after a final consonant")
   expect has_line(screen, "* Late word the word for 'tram' joins")
   expect has_line(screen, "bread kami kami sam samo ✗")
-  expect has_line(screen, "tram kitel *late (not yet) kitel kitelo ✗")
+  expect has_line(screen, "tram kitel* (not yet) kitel kitelo ✗")
 }
 
 test "stepping takes the whole vocabulary through the cards" {
   screen = screen_after("{down}{down}{down}{up}")
-  expect has_line(screen, "bread kami kam sam samo ✗")
-  expect has_line(screen, "river dolen dolen dolen doleno ✗")
-  expect has_line(screen_after("G"), "tram kitel *late kitel kitel kitelo ✗")
+  expect has_line(screen, "bread kami kami → kam sam samo ✗")
+  expect has_line(screen, "river dolen doleno → dolen dolen doleno ✗")
+  expect has_line(screen_after("G"), "tram kitel* kitel joins kitel kitelo ✗")
+}
+
+test "a step shows the chances that it creates and destroys" {
+  screen = screen_after("jj k")
+  expect has_line(screen, "bread kami kami → kam +A samo samo ✓")
+  expect has_line(screen, "B changes 1 word. Chances created: +A.")
+
+  // The tram joins first here, and its word takes the ending too.
+  expect has_line(screen_after("G kkk j"), "A changes 2 words. Chances created: +B.")
+  expect has_line(screen_after("G kkk jj"), "B changes 3 words.")
+
+  var app = App.new(:lane, 1)
+  flip: Event = :change(Card { name: "Alley flip", fashion: :swap_both_syllables })
+  app.game = Game.new(Puzzle.from_history(origins[..1], [lisp, flip]) else panic("it's a puzzle"))
+  flipped = screen_of(edit app, "j")
+  expect has_line(flipped, "bread kami kami → mika -B mika misa ✗")
+  expect has_line(flipped, "A changes 1 word. Chances destroyed: -B.")
 }
 
 test "a winning order is announced" {
@@ -69,4 +91,15 @@ test "a window that's too small says so, and takes no moves" {
   var app = sample_app()
   expect screen_of(edit app, winning_keys, each((79, 24), (80, 13))).contains("at least 80 by 14")
   expect app.game.step == 0
+}
+
+test "no order makes a word too long for its column" {
+  var rng = random.new(1)
+  for _ in 0..20_000 {
+    var word = coining.coin_word(edit rng)
+    for card in deck.draw_hand(7, edit rng) {
+      word = card.fashion.apply(word)
+      expect word.size <= 11
+    }
+  }
 }
