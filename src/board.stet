@@ -4,7 +4,7 @@ import ./app { App }
 import ./effects { Effect }
 import ./game { Game }
 import ./puzzle { Entry, Puzzle }
-import ./words { spelling }
+import ./words { dotted, spelling }
 
 pub const columns = 80
 
@@ -40,6 +40,7 @@ pub fn draw(edit frame: Frame, app: App) {
   gap = if frame.rows >= min_rows(app.game) + 3 { 1 } else { 0 }
   draw_title(edit frame, app)
   draw_timeline(edit frame, 1 + gap, app)
+  draw_story(edit frame, 1 + gap, app.game)
   draw_glossary(edit frame, 3 + app.game.timeline.size + 2 * gap, app)
 }
 
@@ -87,6 +88,28 @@ fn draw_timeline(edit frame: Frame, top: Int, app: App) {
   }
 }
 
+// The followed word goes down beside the timeline, split into syllables wherever it changes.
+fn draw_story(edit frame: Frame, top: Int, game: Game) {
+  origin = game.puzzle.entries[game.followed].origin
+  frame.put(
+    story_at,
+    top,
+    "Following '{origin.meaning}'".pad_end(verdict_at + 1 - story_at),
+    heading,
+  )
+  for step in 0..=game.timeline.size {
+    (text, style) = match effects.effect_at(step, game.timeline, origin) {
+      :absent => ("", plain)
+      :joined(word) => (dotted(word), late_style)
+      :unchanged(word) if step == 0 => (dotted(word), plain)
+      :unchanged(_) => ("│", muted)
+      :changed(change) => (dotted(change.after), changed_style)
+    }
+
+    frame.put(story_at, top + 1 + step, text, style)
+  }
+}
+
 fn draw_glossary(edit frame: Frame, top: Int, app: App) {
   frame.put(meaning_at, top, " ".repeat(verdict_at + 1 - meaning_at), heading)
   frame.put(meaning_at, top, "Meaning", heading)
@@ -98,6 +121,8 @@ fn draw_glossary(edit frame: Frame, top: Int, app: App) {
   for index, entry in app.game.puzzle.entries {
     draw_entry(edit frame, top + 1 + index, entry, app.game)
   }
+
+  frame.put(0, top + 1 + app.game.followed, "»", changed_style)
 }
 
 fn draw_entry(edit frame: Frame, row: Int, entry: Entry, game: Game) {

@@ -6,12 +6,14 @@ import ./puzzle { Puzzle, reproduces }
 pub type Direction = earlier | later
 
 // `timeline` is the player's order. She's looking at the city after its first `step` events, and
-// the last of those is the one that she can pick up.
+// the last of those is the one that she can pick up. `followed` is the position of the word whose
+// whole story is shown.
 pub type Game {
   pub readonly puzzle: Puzzle,
   pub readonly timeline: List<Event>,
   pub readonly step: Size = 0,
   pub readonly is_holding: Bool = false,
+  pub readonly followed: Size = 0,
 }
   // No card or late word is ever lost or doubled.
   claim is_permutation(@timeline, @puzzle.history)
@@ -63,4 +65,9 @@ pub fn Game.move_to_end(edit self, direction: Direction) {
   for _ in 0..@timeline.size {
     if @is_holding == was_holding { @move(direction) }
   }
+}
+
+// Follows the word this far down the glossary, or up it, and goes around at the ends.
+pub fn Game.follow_another(edit self, distance: Int) {
+  @followed = (@followed + distance).floor_mod(@puzzle.entries.size)
 }

@@ -44,6 +44,8 @@ fn play(edit app: App) {
   if is_either_pressed(:down, :char('j')) { app.game.move(:later) }
   if is_either_pressed(:home, :char('g')) { app.game.move_to_end(:earlier) }
   if is_either_pressed(:end, :char('G')) { app.game.move_to_end(:later) }
+  if is_either_pressed(:left, :char('h')) { app.game.follow_another(-1) }
+  if is_either_pressed(:right, :char('l')) { app.game.follow_another(1) }
   if is_either_pressed(:char(' '), :enter) { app.game.pick_up_or_put_down() }
 }
 
@@ -88,12 +90,12 @@ fn card_summary(card: Card, game: Game) -> Text {
 }
 
 fn key_line(game: Game) {
-  keys = if game.is_holding {
-    [("↑↓", "move it"), ("Space", "put down"), ("q", "quit")]
-  } else {
-    [("↑↓", "step"), ("Space", "pick up"), ("q", "quit")]
-  }
-
+  keys = [
+    ("↑↓", if game.is_holding { "move" } else { "step" }),
+    ("Space", if game.is_holding { "put down" } else { "pick up" }),
+    ("←→", "follow word"),
+    ("q", "quit"),
+  ]
   runs = keys.flat_map(((key, action)) => [
     tui.Run { text: key, style: Style { bold: true } },
     tui.Run { text: " {action}  ", style: Style { dim: true } },

@@ -44,22 +44,22 @@ fn has_line(screen: Str, line: Str) -> Bool {
 
 test "the first screen has the cards and both glossaries" {
   screen = screen_after("")
-  expect has_line(screen, "A Barrow-boy O add -o after a final consonant")
-  expect has_line(screen, "* Late word the word for 'tram' joins")
-  expect has_line(screen, "bread kami kami sam samo ✗")
+  expect has_line(screen, "A Barrow-boy O add -o after a final consonant │")
+  expect has_line(screen, "* Late word the word for 'tram' joins │")
+  expect has_line(screen, "» bread kami kami sam samo ✗")
   expect has_line(screen, "tram kitel* (not yet) kitel kitelo ✗")
 }
 
 test "stepping takes the whole vocabulary through the cards" {
   screen = screen_after("{down}{down}{down}{up}")
-  expect has_line(screen, "bread kami kami → kam sam samo ✗")
+  expect has_line(screen, "» bread kami kami → kam sam samo ✗")
   expect has_line(screen, "river dolen doleno → dolen dolen doleno ✗")
   expect has_line(screen_after("G"), "tram kitel* kitel joins kitel kitelo ✗")
 }
 
 test "a step shows the chances that it creates and destroys" {
   screen = screen_after("jj k")
-  expect has_line(screen, "bread kami kami → kam +A samo samo ✓")
+  expect has_line(screen, "» bread kami kami → kam +A samo samo ✓")
   expect has_line(screen, "B changes 1 word. Chances created: +A.")
 
   // The tram joins first here, and its word takes the ending too.
@@ -70,8 +70,22 @@ test "a step shows the chances that it creates and destroys" {
   flip: Event = :change(Card { name: "Alley flip", fashion: :swap_both_syllables })
   app.game = Game.new(Puzzle.from_history(origins[..1], [lisp, flip]) else panic("it's a puzzle"))
   flipped = screen_of(edit app, "j")
-  expect has_line(flipped, "bread kami kami → mika -B mika misa ✗")
+  expect has_line(flipped, "» bread kami kami → mika -B mika misa ✗")
   expect has_line(flipped, "A changes 1 word. Chances destroyed: -B.")
+}
+
+test "the followed word's story runs down beside the timeline" {
+  screen = screen_after("l")
+  expect screen.contains("Following 'river'")
+  expect has_line(screen, "▸ Earlier glossary do·len")
+  expect has_line(screen, "A Barrow-boy O add -o after a final consonant do·le·no")
+  expect has_line(screen, "C Salon lisp a word-initial k becomes s │")
+}
+
+test "following goes around the glossary, and a late word's story starts when it joins" {
+  screen = screen_after(each("h", "ll", "lllll"))
+  expect has_line(screen, "C Salon lisp a word-initial k becomes s")
+  expect has_line(screen, "* Late word the word for 'tram' joins ki·tel")
 }
 
 test "a winning order is announced" {
@@ -99,7 +113,7 @@ test "no order makes a word too long for its column" {
     var word = coining.coin_word(edit rng)
     for card in deck.draw_hand(7, edit rng) {
       word = card.fashion.apply(word)
-      expect word.size <= 11
+      expect word.size <= 11 and words.dotted(word).char_count() <= 19
     }
   }
 }
