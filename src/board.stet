@@ -85,6 +85,9 @@ fn draw_timeline(edit frame: Frame, top: Int, app: App) {
     )
     frame.put(name_at, row, name, if is_current { cursor } else { style })
     frame.put(rule_at, row, rule, if is_current { cursor } else { plain })
+    if game.is_confirmed(step) {
+      frame.put(letter_at + 1, row, "✓", if is_current { cursor } else { right_style })
+    }
   }
 }
 

@@ -1,6 +1,8 @@
+import ./generator
 import ./samples { clip, ending, lisp, sample_puzzle, tram }
 
-// In `keys`, u and d move earlier and later, U and D go to an end, and a dot picks up or puts down.
+// In `keys`, u and d move earlier and later, U and D go to an end, t takes a tip, and a dot picks
+// up or puts down.
 fn after(keys: Str) -> Game {
   var game = Game.new(sample_puzzle())
   for key in keys.chars {
@@ -9,6 +11,7 @@ fn after(keys: Str) -> Game {
       'd' => game.move(:later)
       'U' => game.move_to_end(:earlier)
       'D' => game.move_to_end(:later)
+      't' => game.take_tip()
       else => game.pick_up_or_put_down()
     }
   }
@@ -47,4 +50,34 @@ test "an order that isn't the real one wins too" {
 test "carrying an event to an end stops at a win" {
   game = after("d.dd.d.U")
   expect game.timeline == [clip, lisp, tram, ending] and game.step == 3
+}
+
+test "a tip moves the next real event into place, and vouches for those before it" {
+  game = after("d.t")
+  expect game.timeline == [clip, ending, lisp, tram] and game.step == 1 and not game.is_holding
+  expect game.is_confirmed(1) and not game.is_confirmed(each(0, 2))
+  expect not after("t.d").is_confirmed(each(1, 2))
+  expect after("d.dd.t").is_confirmed(each(1, 2, 3))
+}
+
+test "a tip leaves a winning order alone, even if it isn't the real one" {
+  game = after("ddd.uu.d.ddt")
+  expect game.timeline == [lisp, clip, tram, ending] and game.tips_taken == 0
+}
+
+type Action = move(Direction) | move_to_end(Direction) | grab | tip
+
+test "whatever she has done, tips lead to a win" (actions: List<Action>, seed: u8) {
+  var game = Game.new(generator.generate(:station, seed))
+  for action in actions {
+    match action {
+      :move(direction) => game.move(direction)
+      :move_to_end(direction) => game.move_to_end(direction)
+      :grab => game.pick_up_or_put_down()
+      :tip => game.take_tip()
+    }
+  }
+
+  for _ in 1..game.timeline.size { game.take_tip() }
+  expect game.is_won()
 }

@@ -47,6 +47,7 @@ fn play(edit app: App) {
   if is_either_pressed(:left, :char('h')) { app.game.follow_another(-1) }
   if is_either_pressed(:right, :char('l')) { app.game.follow_another(1) }
   if is_either_pressed(:char(' '), :enter) { app.game.pick_up_or_put_down() }
+  if ui.is_pressed(:char('t')) { app.game.take_tip() }
 }
 
 fn is_either_pressed(key: Key, other: Key) -> Bool { ui.is_pressed(key) or ui.is_pressed(other) }
@@ -54,7 +55,13 @@ fn is_either_pressed(key: Key, other: Key) -> Bool { ui.is_pressed(key) or ui.is
 fn status(game: Game) {
   ui.label(step_summary(game), style: Style { color: :yellow })
   if game.is_won() {
-    ui.label("Solved! That's how the slang got that way.", style: Style {
+    help = if game.tips_taken == 0 {
+      "unaided"
+    } else {
+      "with {game.tips_taken.with_noun("tip", "tips")}"
+    }
+
+    ui.label("Solved {help}! That's how the slang got that way.", style: Style {
       color: :green,
       bold: true,
     })
@@ -94,6 +101,7 @@ fn key_line(game: Game) {
     ("↑↓", if game.is_holding { "move" } else { "step" }),
     ("Space", if game.is_holding { "put down" } else { "pick up" }),
     ("←→", "follow word"),
+    ("t", "tip"),
     ("q", "quit"),
   ]
   runs = keys.flat_map(((key, action)) => [

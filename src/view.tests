@@ -89,9 +89,14 @@ test "following goes around the glossary, and a late word's story starts when it
 }
 
 test "a winning order is announced" {
-  expect not screen_after("j jj").contains("Solved!")
-  expect screen_after(winning_keys).contains("Solved!")
+  expect not screen_after("j jj").contains("Solved")
+  expect screen_after(winning_keys).contains("Solved unaided!")
   expect screen_after(winning_keys).count("✓") == 3
+}
+
+test "a tip ticks the card that it places, and the win counts it" {
+  expect has_line(screen_after("t"), "▸ B✓ Dockers' clip 2+ syllables: drop a final vowel kam")
+  expect screen_after("tttt").contains("Solved with 3 tips!")
 }
 
 test "every level fits in 80 by 24" {
