@@ -2,8 +2,34 @@
 import ./game { Game }
 import ./generator { Level }
 
-pub type App { pub readonly level: Level, pub readonly seed: u32, pub game: Game }
+// `levels` holds the one that's highlighted.
+pub type Dialog = help | levels(Level)
+
+// `solved` has the levels at which she has won and moved on, since the program started.
+pub type App {
+  pub readonly level: Level,
+  pub readonly seed: u32,
+  pub game: Game,
+  pub dialog: Dialog? = none,
+  solved: Set<Level> = Set(),
+}
 
 pub fn App.new(level: Level, seed: u32) -> App {
   App { level, seed, game: Game.new(generator.generate(level, seed)) }
+}
+
+pub fn App.has_solved(self, level: Level) -> Bool {
+  @solved.has(level) or (level == @level and @game.is_won())
+}
+
+// After a win, the next level is offered. The last one has no end of puzzles.
+pub fn App.open_levels(edit self) {
+  next = Level.all.get(Int(@level) + 1) else @level
+  @dialog = :levels(if @game.is_won() { next } else { @level })
+}
+
+// Leaves this puzzle for the one with the next number, which wraps around.
+pub fn App.start(edit self, level: Level) {
+  if @game.is_won() { @solved.add(@level) }
+  self = App { ..App.new(level, @seed +% 1), solved: @solved }
 }

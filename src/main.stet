@@ -43,6 +43,7 @@ fn main() -> u8 {
   options = cli.read<Options>("slang") catch e { return cli.report(e) }
   seed = options.puzzle else u32(Random.below(random_puzzles))
   var app = App.new(Level.all[options.level - 1], seed)
+  app.dialog = :help
   ending = run_on_screen(edit app) catch e {
     return io.report(1, "slang: can't use the terminal: {e}")
   }

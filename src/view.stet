@@ -3,6 +3,7 @@ import extra/term_ui as ui
 import extra/tui { Key, Style }
 import ./app { App }
 import ./board
+import ./dialogs
 import ./game { Game }
 import ./history { Card }
 
@@ -18,7 +19,9 @@ pub fn show(edit app: App) {
         "Please make the window at least {board.columns} by {needed_rows}, or press q to quit."
       )
     } else {
-      play(edit app)
+      // The instructions fill most of the screen, and scraps of the board would only clutter them.
+      if app.dialog != :help { play(edit app) }
+      dialogs.show(edit app)
     }
   })
 
@@ -48,6 +51,8 @@ fn play(edit app: App) {
   if is_either_pressed(:right, :char('l')) { app.game.follow_another(1) }
   if is_either_pressed(:char(' '), :enter) { app.game.pick_up_or_put_down() }
   if ui.is_pressed(:char('t')) { app.game.take_tip() }
+  if ui.is_pressed(:char('n')) { app.open_levels() }
+  if ui.is_pressed(:char('?')) { app.dialog = :help }
 }
 
 fn is_either_pressed(key: Key, other: Key) -> Bool { ui.is_pressed(key) or ui.is_pressed(other) }
@@ -61,7 +66,7 @@ fn status(game: Game) {
       "with {game.tips_taken.with_noun("tip", "tips")}"
     }
 
-    ui.label("Solved {help}! That's how the slang got that way.", style: Style {
+    ui.label("Solved {help}! That's how the slang got that way. Press n for more.", style: Style {
       color: :green,
       bold: true,
     })
@@ -102,6 +107,8 @@ fn key_line(game: Game) {
     ("Space", if game.is_holding { "put down" } else { "pick up" }),
     ("←→", "follow word"),
     ("t", "tip"),
+    ("n", "new"),
+    ("?", "help"),
     ("q", "quit"),
   ]
   runs = keys.flat_map(((key, action)) => [

@@ -9,6 +9,7 @@ import ./samples { lisp, origins, sample_puzzle }
 import ./words
 
 const up = "\x1b[A"
+const escape = "\x1b"
 const down = "\x1b[B"
 
 // From the deal, these carry the first card to the end, which wins the sample.
@@ -120,5 +121,52 @@ test "no order makes a word too long for its column" {
       word = card.fashion.apply(word)
       expect word.size <= 11 and words.dotted(word).char_count() <= 19
     }
+  }
+}
+
+test "the instructions fit, and the board takes no moves behind them" {
+  var app = sample_app()
+  screen = screen_of(edit app, "?jt")
+  expect screen.contains("two glossaries") and screen.contains("Press Space to play")
+  expect app.game.step == 0
+  expect not screen_after("?" + each(" ", "?", escape)).contains("How to play")
+}
+
+test "a win offers the next level, and is remembered" {
+  expect screen_after(winning_keys + "n\r").contains("Level 2: Fish Market, puzzle 2")
+  screen = screen_after(winning_keys + "n\rn")
+  expect screen.contains("✓ 1  Lantern Lane") and not screen.contains("✓ 2")
+}
+
+test "any level can be chosen, and leaving a puzzle doesn't count as solving it" {
+  expect screen_after("n\r").contains("Level 1: Lantern Lane, puzzle 2")
+  expect screen_after("n{down}jjk\r").contains("Level 3: Central Station, puzzle 2")
+  expect not screen_after("n{down}\rn").contains("✓ 1")
+}
+
+test "the last level and the last puzzle number are followed by another puzzle" {
+  var app = App.new(:city, u32.max_value())
+  expect screen_of(edit app, "ttttttttn\r").contains("Level 7: The Whole City, puzzle 0")
+}
+
+test "backing out of the levels keeps her work" {
+  expect screen_after("j jn{down}{escape}") == screen_after("j j")
+}
+
+test "q quits from every screen" {
+  var app = sample_app(), session = ui.Session.new(each((80, 24), (20, 5)))
+  session.send_keys(each("q", "?q", "nq", "j q"))
+  _ = render(edit session, edit app)
+  expect session.has_quit()
+}
+
+test "after any keys, the win is announced just when every word is ticked" (choices: List<u8>) {
+  var app = sample_app(), session = ui.Session.new((80, 24))
+  _ = render(edit session, edit app)
+  for choice in choices.first_items(40) {
+    events = session.active_events()
+    session.send_event(events[choice % events.size])
+    screen = render(edit session, edit app).text()
+    if app.dialog is none { expect screen.contains("Solved") == not screen.contains("✗") }
   }
 }

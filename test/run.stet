@@ -1,6 +1,4 @@
 // Types into the built program, PROGRAM, on a terminal of its own, and checks what it draws.
-//
-// Keep this to starting, a key or two and quitting. Test whole screens with a ui.Session.
 import exec
 import net
 import settings
@@ -28,9 +26,14 @@ fn main() {
   :started(child) = exec.start(program, options) else panic("it didn't start")
   terminal = Exec.stream(child, :input) else panic("it has no terminal")
   var screen = tui.Pane.new(80, 24, 0)
-  wait_for(terminal, edit screen, "Lantern Lane")
-  terminal.add("j ".bytes)
-  wait_for(terminal, edit screen, "put down")
+  wait_for(terminal, edit screen, "How to play")
+  terminal.add(" j ".bytes)
+  wait_for(terminal, edit screen, "Space put down")
+
+  // Go to the largest level, whose nine rows take at most eight tips.
+  terminal.add("njjjjjj\rtttttttt".bytes)
+  wait_for(terminal, edit screen, "Level 7")
+  wait_for(terminal, edit screen, "Solved with")
   terminal.add("q".bytes)
 
   // Read to the end, since it can't end while the terminal's buffer is full.

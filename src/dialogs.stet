@@ -1,0 +1,84 @@
+// The instructions and the choice of levels.
+import extra/term_ui as ui
+import extra/tui { Style }
+import ./app { App }
+import ./generator { Level }
+
+const story = """
+  You have two glossaries of a city's slang, written years apart, and a card for each fashion that swept the city in between. Put the cards in order, so that every word ends up as the later glossary spells it.
+
+  A card changes every word that it fits, once, as it passes. A word with a * came late, and the cards before it never touch it. Work out when it joined, and move its row there.
+
+  Each vowel has a syllable of its own, which starts at the consonant just before it: ka·ri·mo, kan·tel, mu·a.
+  """
+
+const keys = [
+  ("↑ ↓  or k j", "step the whole vocabulary through time"),
+  ("Space, Enter", "pick up a row, move it with ↑ ↓, and put it down"),
+  ("← →  or h l", "follow another word from start to finish"),
+  ("Home, End", "go to the first or the last step (also g and G)"),
+  ("t", "take a tip, which puts one row in its real place"),
+  ("n", "choose a new puzzle"),
+]
+
+const muted = Style { dim: true }
+
+pub fn show(edit app: App) {
+  match app.dialog {
+    none => {}
+    some(:help) => help(edit app)
+    some(:levels(highlighted)) => levels(edit app, highlighted)
+  }
+}
+
+fn help(edit app: App) {
+  ui.dialog("help", "How to play", width: :fixed(76), () => {
+    ui.column(gap: 1, padding: (1, 0), () => {
+      ui.text(story)
+      ui.column(
+        () => for (key, action) in keys {
+          ui.row(() => {
+            ui.label(key, style: Style { color: :cyan, bold: true }, width: :fixed(15))
+            ui.label(action)
+          })
+        }
+      )
+      ui.label("Press Space to play, or q to quit.", style: muted)
+    })
+
+    closers: List<tui.Key> = [:char(' '), :enter, :escape, :char('?')]
+    if closers.any(key => ui.is_pressed(key)) { app.dialog = none }
+    if ui.is_pressed(:char('q')) { ui.quit() }
+  })
+}
+
+fn levels(edit app: App, highlighted: Level) {
+  ui.dialog("levels", "New puzzle", width: :fixed(56), gap: 1, () => {
+    count = Level.all.size
+    var position = ui.list("levels", count, Int(highlighted), height: :fixed(count), at => {
+      ui.label(level_line(Level.all[at], app))
+    })
+
+    if ui.is_pressed(:char('k')) and position > 0 { position -= 1 }
+    if ui.is_pressed(:char('j')) and position < count - 1 { position += 1 }
+
+    level = Level.all[position]
+    if level != highlighted { app.dialog = :levels(level) }
+
+    ui.label(" ↑↓ choose  Enter start  Esc back to this puzzle", style: muted)
+    if ui.is_pressed(:enter) or ui.is_pressed(:char(' ')) { app.start(level) }
+    if ui.is_pressed(:escape) { app.dialog = none }
+    if ui.is_pressed(:char('q')) { ui.quit() }
+  })
+}
+
+fn level_line(level: Level, app: App) -> Text {
+  tick = if app.has_solved(level) { "✓" } else { " " }
+  late = if level.late_words == 0 {
+    ""
+  } else {
+    ", " + level.late_words.with_noun("late word", "late words")
+  }
+
+  " {tick} {level.number()}  {level.title.pad_end(18)}{level.cards} cards{late}"
+}
