@@ -1,5 +1,7 @@
 // What a fashion does to one word, and how its card says so.
-import ./words { Word, cut_first_syllable, is_vowel, spelling, syllable_count, syllables }
+import ./words {
+  Word, cut_first_syllable, has_vowel, is_vowel, spelling, syllable_count, syllables,
+}
 
 // Where in a word a sound has to be, to change.
 pub type Place = anywhere | first | last | between_vowels | before_e_or_i
@@ -22,6 +24,9 @@ pub type Fashion =
 
 // Returns what the word becomes, which is the word itself if the fashion doesn't fit it.
 pub fn Fashion.apply(self, word: [u8]) -> Word {
+  // No card wears a word down to nothing.
+  claim if has_vowel(word) { has_vowel(result) }
+
   count = syllable_count(word)
   last = word.last() else return []
   match self {
@@ -43,19 +48,29 @@ pub fn Fashion.apply(self, word: [u8]) -> Word {
 pub fn Fashion.fits(self, word: [u8]) -> Bool { @apply(word) != word }
 
 fn without_last_syllable(word: [u8]) -> Word {
+  require syllable_count(word) >= 2
+  claim has_vowel(result)
+
   parts = syllables(word)
   parts[..parts.size - 1].join("")
 }
 
 fn with_last_syllables_swapped(word: [u8]) -> Word {
+  require syllable_count(word) >= 2
+  claim has_vowel(result)
+
   var parts = syllables(word)
   parts.swap(parts.size - 2, parts.size - 1)
   parts.join("")
 }
 
 fn without_clusters(word: [u8]) -> Word {
+  claim if has_vowel(word) { has_vowel(result) }
+
   var kept = Word()
   for at, letter in word {
+    invariant if has_vowel(word[..at]) { has_vowel(kept) }
+
     is_before_consonant = at + 1 < word.size and not is_vowel(word[at + 1])
     if is_vowel(letter) or not is_before_consonant { kept.push(letter) }
   }
@@ -65,6 +80,8 @@ fn without_clusters(word: [u8]) -> Word {
 
 // Every letter is judged by its neighbors in the word as it was, so all of them change at once.
 fn shifted(word: [u8], shift: Shift) -> Word {
+  claim if has_vowel(word) { has_vowel(result) }
+
   List.filled_by(word.size, at => {
     if word[at] == shift.from and is_at(shift.place, word, at) { shift.to } else { word[at] }
   })

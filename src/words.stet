@@ -5,12 +5,21 @@ pub type Word = List<u8>
 
 pub fn is_vowel(letter: u8) -> Bool { letter is 'a' | 'e' | 'i' | 'o' | 'u' }
 
+pub spec fn has_vowel(word: [u8]) -> Bool {
+  any letter in word { is_vowel(letter) }
+}
+
 // Each vowel makes one syllable.
 pub fn syllable_count(word: [u8]) -> Size { word.count(letter => is_vowel(letter)) }
 
 // Splits off the first syllable. The next one begins with the consonant just before its vowel, or
 // with that vowel if there's no such consonant. The rest is empty if there's only one syllable.
 pub fn cut_first_syllable(word: [u8]) -> ([u8], [u8]) {
+  claim result.0 + result.1 == word
+  claim if has_vowel(word) { has_vowel(result.0) }
+  claim result.1.is_empty() or has_vowel(result.1)
+  claim if syllable_count(word) >= 2 { not result.1.is_empty() }
+
   first = word.find_where(letter => is_vowel(letter)) else return (word, word[word.size..])
   for at in first + 1..word.size {
     if is_vowel(word[at]) {
@@ -23,8 +32,22 @@ pub fn cut_first_syllable(word: [u8]) -> ([u8], [u8]) {
 }
 
 pub fn syllables(word: [u8]) -> List<Word> {
+  claim if has_vowel(word) {
+    every part in result { has_vowel(part) }
+  }
+
+  claim if syllable_count(word) >= 2 { result.size >= 2 }
+
   var parts = List<Word>(), rest = word
   while not rest.is_empty() {
+    invariant if has_vowel(word) { rest.is_empty() or has_vowel(rest) }
+    invariant if has_vowel(word) {
+      every part in parts { has_vowel(part) }
+    }
+
+    invariant if parts.is_empty() { rest == word }
+    invariant if parts.size == 1 and syllable_count(word) >= 2 { not rest.is_empty() }
+
     (part, after) = cut_first_syllable(rest)
     parts.push(part)
     rest = after
