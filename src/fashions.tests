@@ -1,3 +1,5 @@
+import ./deck
+
 // Applies the fashion to each of these words, which have spaces between them.
 fn after(fashion: Fashion, list: Str) -> Text {
   list.words().map(word => spelling(fashion.apply(word))).join(" ")
@@ -51,4 +53,75 @@ test "a word always keeps a vowel" (fashion: Fashion, word: Word) {
 test "a swap keeps every letter" (word: Word) {
   fashion: Fashion = each(:swap_both_syllables, :swap_last_syllables)
   expect fashion.apply(word).sorted() == word.sorted()
+}
+
+// A plain model, written from the cards' text. It uses none of the code's helpers.
+
+fn vowel_at(word: Str, at: Int) -> Bool { word.get(at) is some(letter) and "aeiou".has(letter) }
+
+fn consonant_at(word: Str, at: Int) -> Bool { 0 <= at < word.size and not vowel_at(word, at) }
+
+// Where each syllable after the first starts.
+fn breaks(word: Str) -> List<Int> {
+  var starts = List<Int>()
+  for at in 0..word.size {
+    if vowel_at(word, at) {
+      starts.push(if consonant_at(word, at - 1) { at - 1 } else { at })
+    }
+  }
+
+  starts[1..]
+}
+
+fn model(fashion: Fashion, word: Str) -> Text {
+  starts = breaks(word)
+  end = word.size - 1
+  match (fashion, starts) {
+    (:drop_final_vowel, [_, ..]) if vowel_at(word, end) => word[..end]
+    (:drop_final_consonant, _) if consonant_at(word, end) => word[..end]
+    (:drop_first_syllable, [second, _, ..]) => word[second..]
+    (:drop_last_syllable, [_, .., last]) => word[..last]
+    (:swap_both_syllables, [second]) => "{word[second..]}{word[..second]}"
+    (:swap_last_syllables, [.., a, b]) => "{word[..a]}{word[b..]}{word[a..b]}"
+    (:add_after_vowel(ending), _) if vowel_at(word, end) => "{word}{ending}"
+    (:add_after_consonant(ending), _) if consonant_at(word, end) => "{word}{ending}"
+    (:say_twice, []) => word.repeat(2)
+    else => {
+      var changed = ""
+      for at in 0..word.size { changed.add(model_sound(fashion, word, at)) }
+      changed
+    }
+  }
+}
+
+fn model_sound(fashion: Fashion, word: Str, at: Int) -> Text {
+  if fashion is :simplify_clusters and consonant_at(word, at) and consonant_at(word, at + 1) {
+    return ""
+  }
+
+  if fashion is :shift(change) and word[at] == change.from {
+    is_in_place = match change.place {
+      :anywhere => true
+      :first => word[..at].is_empty()
+      :last => word[at + 1..].is_empty()
+      :between_vowels => vowel_at(word, at - 1) and vowel_at(word, at + 1)
+      :before_e_or_i => word[at + 1..].starts_with("e") or word[at + 1..].starts_with("i")
+    }
+
+    if is_in_place { return "{Char(change.to)}" }
+  }
+
+  word[at..at + 1]
+}
+
+test "every card agrees with the model, on all short words of a few letters" {
+  fashion = each(deck.all_cards).fashion
+  own_letter = if fashion is :shift(change) { "{Char(change.from)}" } else { "s" }
+  var list: List<Text> = [""]
+  for _ in 0..6 {
+    list = list.flat_map(word => ["a", "i", "t", own_letter].map(letter => word + letter))
+    for word in list.filter(word => word.bytes.any(letter => "aeiou".has(letter))) {
+      expect spelling(fashion.apply(word)) == model(fashion, word)
+    }
+  }
 }
