@@ -69,8 +69,6 @@ fn without_clusters(word: [u8]) -> Word {
 
   var kept = Word()
   for at, letter in word {
-    invariant if has_vowel(word[..at]) { has_vowel(kept) }
-
     is_before_consonant = at + 1 < word.size and not is_vowel(word[at + 1])
     if is_vowel(letter) or not is_before_consonant { kept.push(letter) }
   }

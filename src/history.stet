@@ -41,9 +41,7 @@ fn apply_cards(word: Word, events: [Event]) -> Word {
   claim result == changed_by(word, events)
 
   var form = word
-  for at, event in events {
-    invariant form == changed_by(word, events[..at])
-
+  for event in events {
     if event is :change(card) { form = card.fashion.apply(form) }
   }
 

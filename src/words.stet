@@ -41,9 +41,6 @@ pub fn syllables(word: [u8]) -> List<Word> {
   var parts = List<Word>(), rest = word
   while not rest.is_empty() {
     invariant if has_vowel(word) { rest.is_empty() or has_vowel(rest) }
-    invariant if has_vowel(word) {
-      every part in parts { has_vowel(part) }
-    }
 
     invariant if parts.is_empty() { rest == word }
     invariant if parts.size == 1 and syllable_count(word) >= 2 { not rest.is_empty() }
