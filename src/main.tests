@@ -36,3 +36,16 @@ test "it says so if there's no terminal" {
   Terminal.attached = false
   expect main() == 1 and Log.lines.any(line => line.contains("can't use the terminal"))
 }
+
+test "the options choose the puzzle" {
+  run_as_written()
+  Env.arguments = ["--level", "3", "--puzzle", "42"]
+  Stdin.after(1s, " ")
+  Stdin.after(2s, "q")
+  expect main() == 0 and Stdout.out.contains("Level 3: Central Station, puzzle 42")
+}
+
+test "a level that doesn't exist is refused" {
+  Env.arguments = ["--level", each("0", "8")]
+  expect main() == 2 and Log.lines.any(line => line.contains("--level must be 1 to 7"))
+}
