@@ -13,3 +13,21 @@
 4. However I move them, no card or late word is ever lost or doubled.
 5. No puzzle is already solved when I get it, and the order of its cards matters.
 6. A card does just what its text says, and never wears a word down to nothing.
+
+## Other rules
+- A syllable has one vowel, and starts at the consonant just before it. Two vowels in a row are two
+  syllables.
+- A sound change looks at the word as it was, and changes every place that it fits at once.
+- A card fits a word only if it would change its spelling.
+- Cards are dealt and lettered by name, with the arrivals after them. The deal explains at most half
+  of the words.
+- In the real history, every card leaves a mark on the later glossary, and no word is changed by more
+  than four cards. Each late word misses a card and is changed by one.
+- No spelling appears twice in a puzzle's glossaries, and a short list of rude ones is kept out of
+  them. The forms in between aren't screened.
+- A row that's being carried is put down as soon as the order wins. The player may go on exploring,
+  and the win lasts only while the order does.
+- A tip follows the real history, so it may move a row that would have suited another winning order.
+- A new puzzle has the next number, and replaces the one in play. A level is ticked if its puzzle was
+  won when she left it.
+- In a window that's too small, only q works.
