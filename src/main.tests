@@ -43,6 +43,7 @@ test "the options choose the puzzle" {
   Stdin.after(1s, " ")
   Stdin.after(2s, "q")
   expect main() == 0 and Stdout.out.contains("Level 3: Central Station, puzzle 42")
+  expect Stdout.out.contains("surapon") and Stdout.out.contains("tamokus")
 }
 
 test "a level that doesn't exist is refused" {

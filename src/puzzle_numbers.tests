@@ -1,0 +1,60 @@
+// Players pass puzzle numbers around, so a number has to give the same puzzle in every version.
+// These tests hold what the first version made. If one fails, mend the change and not the record.
+import codec
+import sha256
+import ./generator { Level, generate }
+import ./history { Event }
+import ./words { spelling }
+
+const recorded_puzzles: [u8] = embed "golden/puzzle_42.txt"
+
+fn names(events: [Event]) -> Text {
+  events
+    .map(event => match event {
+      :change(card) => card.name
+      :arrival(meaning) => "*{meaning}"
+    })
+    .join(", ")
+}
+
+fn transcript(level: Level, number: u32) -> Text {
+  puzzle = generate(level, number)
+  var text = "Level {level.number()}, puzzle {number}\n"
+  text.add("  Dealt: {names(puzzle.dealt)}\n")
+  text.add("  Real: {names(puzzle.history)}\n")
+  for entry in puzzle.entries {
+    origin = entry.origin
+    star = if origin.is_late { "*" } else { "" }
+    text.add("  {star}{origin.meaning}: {spelling(origin.word)} > {spelling(entry.target)}\n")
+  }
+
+  text
+}
+
+// Covers the first `count` numbers, the largest that's chosen at random, and the largest of all.
+fn fingerprint(level: Level, count: u32) -> Text {
+  var hash = sha256.Sha256.new()
+  for number in 0..count { hash.add(transcript(level, number)) }
+  for number in [99_999, u32.max_value()] { hash.add(transcript(level, number)) }
+  codec.hex(hash.digest()[..8])
+}
+
+test "puzzle 42 is as it was first made, at every level" {
+  expect Level.all.map(level => transcript(level, 42)).join("\n") == recorded_puzzles.utf8_lossy()
+}
+
+// A change such as one more rude spelling alters few puzzles, so it takes many to notice it. The
+// larger levels have fewer, since they're slower to make.
+test "over a thousand numbers give the puzzles that they first gave" {
+  set_time_limit(120s)
+  (level, count, recorded) = each(
+    (Level.lane, u32(200), "16d624a7c44ec020"),
+    (Level.market, u32(200), "53b20086e55a8ac8"),
+    (Level.station, u32(200), "03ad59ecf7f1681b"),
+    (Level.docks, u32(200), "711f39581db88f6b"),
+    (Level.theaters, u32(200), "7c52d515b78802bc"),
+    (Level.old_town, u32(50), "4453552d1be91f00"),
+    (Level.city, u32(20), "4486ed38e6a1400a"),
+  )
+  expect fingerprint(level, count) == recorded
+}
