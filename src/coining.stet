@@ -13,6 +13,8 @@ const syllable_counts = [1, 2, 2, 2, 2, 3, 3, 3]
 
 fn pick(letters: Str, edit rng: Rng) -> u8 { letters[rng.below(letters.size)] }
 
+// This avoids `rng.chance`, which isn't promised to give the same answers in later releases of
+// Stet.
 pub fn coin_word(edit rng: Rng) -> Word {
   loop {
     count = syllable_counts[rng.below(syllable_counts.size)]
@@ -20,10 +22,10 @@ pub fn coin_word(edit rng: Rng) -> Word {
     for number in 1..=count {
       word.push(pick(onsets, edit rng))
       word.push(pick(vowels, edit rng))
-      if number < count and rng.chance(0.2) { word.push(pick(inner_codas, edit rng)) }
+      if number < count and rng.float() < 0.2 { word.push(pick(inner_codas, edit rng)) }
     }
 
-    if count == 1 or rng.chance(0.4) { word.push(pick(final_codas, edit rng)) }
+    if count == 1 or rng.float() < 0.4 { word.push(pick(final_codas, edit rng)) }
     if word.size <= max_coined_letters { return word }
   }
 }
