@@ -1,3 +1,5 @@
+import random
+import ./coining
 import ./deck
 
 // Applies the fashion to each of these words, which have spaces between them.
@@ -55,7 +57,8 @@ test "a swap keeps every letter" (word: Word) {
   expect fashion.apply(word).sorted() == word.sorted()
 }
 
-// A plain model, written from the cards' text. It uses none of the code's helpers.
+// A plain model of a player, who has only a card's text to go by. It uses none of the code's
+// helpers.
 
 fn vowel_at(word: Str, at: Int) -> Bool { word.get(at) is some(letter) and "aeiou".has(letter) }
 
@@ -73,55 +76,103 @@ fn breaks(word: Str) -> List<Int> {
   starts[1..]
 }
 
-fn model(fashion: Fashion, word: Str) -> Text {
-  starts = breaks(word)
+// The model panics at a wording that it can't read, so a new one has to be given a meaning here.
+fn model(text: Str, word: Str) -> Text {
+  (condition, some(action)) = text.cut(':') else return model_action(text, word)
+  count = breaks(word).size + 1
+  is_met = match condition {
+    "just 1 syllable" => count == 1
+    "just 2 syllables" => count == 2
+    "2+ syllables" => count >= 2
+    "3+ syllables" => count >= 3
+    else => panic("the model can't read this condition")
+  }
+
+  if is_met { model_action(action.trim(), word) } else { word }
+}
+
+fn model_action(action: Str, word: Str) -> Text {
   end = word.size - 1
-  match (fashion, starts) {
-    (:drop_final_vowel, [_, ..]) if vowel_at(word, end) => word[..end]
-    (:drop_final_consonant, _) if consonant_at(word, end) => word[..end]
-    (:drop_first_syllable, [second, _, ..]) => word[second..]
-    (:drop_last_syllable, [_, .., last]) => word[..last]
-    (:swap_both_syllables, [second]) => "{word[second..]}{word[..second]}"
-    (:swap_last_syllables, [.., a, b]) => "{word[..a]}{word[b..]}{word[a..b]}"
-    (:add_after_vowel(ending), _) if vowel_at(word, end) => "{word}{ending}"
-    (:add_after_consonant(ending), _) if consonant_at(word, end) => "{word}{ending}"
-    (:say_twice, []) => word.repeat(2)
-    else => {
-      var changed = ""
-      for at in 0..word.size { changed.add(model_sound(fashion, word, at)) }
-      changed
+  match (action.words().list(), breaks(word)) {
+    (["drop", "a", "final", kind], _) => if is_kind(kind, word, end) { word[..end] } else { word }
+    (["drop", "the", "first"], [second, ..]) => word[second..]
+    (["drop", "the", "last"], [.., last]) => word[..last]
+    (["swap", "them"], [second]) => "{word[second..]}{word[..second]}"
+    (["swap", "the", "last", "two"], [.., a, b]) => "{word[..a]}{word[b..]}{word[a..b]}"
+    (["say", "it", "twice"], _) => word.repeat(2)
+    (["add", ending, "after", "a", "final", kind], _) => if is_kind(kind, word, end) {
+      word + ending.trim_prefix("-")
+    } else {
+      word
     }
+    else => List.filled_by(word.size, at => model_sound(action, word, at)).join("")
   }
 }
 
-fn model_sound(fashion: Fashion, word: Str, at: Int) -> Text {
-  if fashion is :simplify_clusters and consonant_at(word, at) and consonant_at(word, at + 1) {
-    return ""
+fn is_kind(kind: Str, word: Str, at: Int) -> Bool {
+  match kind {
+    "vowel" => vowel_at(word, at)
+    "consonant" => consonant_at(word, at)
+    else => panic("the model can't read this kind of letter")
   }
-
-  if fashion is :shift(change) and word[at] == change.from {
-    is_in_place = match change.place {
-      :anywhere => true
-      :first => word[..at].is_empty()
-      :last => word[at + 1..].is_empty()
-      :between_vowels => vowel_at(word, at - 1) and vowel_at(word, at + 1)
-      :before_e_or_i => word[at + 1..].starts_with("e") or word[at + 1..].starts_with("i")
-    }
-
-    if is_in_place { return "{Char(change.to)}" }
-  }
-
-  word[at..at + 1]
 }
 
-test "every card agrees with the model, on all short words of a few letters" {
+fn model_sound(action: Str, word: Str, at: Int) -> Text {
+  (before, letter, rest) = (word[..at], word[at..at + 1], word[at + 1..])
+  (from, to, is_in_place) = match action.words().list() {
+    ["drop", "a", kind, "before", "another"] =>
+      (letter, "", is_kind(kind, word, at) and is_kind(kind, word, at + 1))
+    ["every", a, "becomes", b] => (a, b, true)
+    ["a", "word-initial", a, "becomes", b] => (a, b, before.is_empty())
+    ["a", "final", a, "becomes", b] => (a, b, rest.is_empty())
+    [a, "becomes", b, "between", "vowels"] =>
+      (a, b, vowel_at(word, at - 1) and vowel_at(word, at + 1))
+    [a, "becomes", b, "before", next, "or", other] =>
+      (a, b, rest.starts_with(next) or rest.starts_with(other))
+    else => panic("the model can't read this change")
+  }
+
+  if letter == from and is_in_place { to } else { letter }
+}
+
+fn expect_as_written(fashion: Fashion, word: Str) {
+  expected = model(fashion.rule(), word)
+  expect spelling(fashion.apply(word)) == expected
+  expect fashion.fits(word) == (expected != word)
+}
+
+test "every card does what its text says, to all short words of a few letters" {
   fashion = each(deck.all_cards).fashion
   own_letter = if fashion is :shift(change) { "{Char(change.from)}" } else { "s" }
   var list: List<Text> = [""]
   for _ in 0..6 {
     list = list.flat_map(word => ["a", "i", "t", own_letter].map(letter => word + letter))
     for word in list.filter(word => word.bytes.any(letter => "aeiou".has(letter))) {
-      expect spelling(fashion.apply(word)) == model(fashion, word)
+      expect_as_written(fashion, word)
     }
   }
+}
+
+test "every card does what its text says, to every pair of letters in each part of a word" {
+  fashion = each(deck.all_cards).fashion
+  alphabet = "abcdefghijklmnopqrstuvwxyz"
+  for a in alphabet.chars {
+    for b in alphabet.chars {
+      for word in ["{a}{b}a", "a{a}{b}", "ta{a}{b}ata"] { expect_as_written(fashion, word) }
+    }
+  }
+}
+
+test "every card does what its text says, to the long words that other cards make" {
+  var rng = random.new(1), longest = 0
+  for _ in 0..5_000 {
+    var word = coining.coin_word(edit rng)
+    for card in deck.draw_hand(7, edit rng) {
+      expect_as_written(card.fashion, spelling(word))
+      longest = max(longest, word.size)
+      word = card.fashion.apply(word)
+    }
+  }
+
+  expect longest >= 10
 }

@@ -5,7 +5,7 @@ import ./deck
 import ./generator { Level }
 import ./history { Event }
 import ./puzzle { Puzzle }
-import ./samples { lisp, origins, sample_puzzle }
+import ./samples { ending, lisp, origins, sample_puzzle, tram }
 import ./words
 
 const up = "\x1b[A"
@@ -49,6 +49,17 @@ test "the first screen has the cards and both glossaries" {
   expect has_line(screen, "* Late word the word for 'tram' joins │")
   expect has_line(screen, "» bread kami kami sam samo ✗")
   expect has_line(screen, "tram kitel* (not yet) kitel kitelo ✗")
+}
+
+test "every card's row has its own name and its whole text" {
+  card = each(deck.all_cards)
+  history = [Event.change(card), tram, ending]
+  var app = sample_app()
+  app.game = Game.new(Puzzle.from_history(origins, history) else panic("it's a puzzle"))
+
+  // The late word is followed, since it has no story to show beside the cards.
+  rows = screen_of(edit app, "h").lines().map(line => line.words().list().join(" "))
+  expect rows.any(row => row.cut(' ').1 == "{card.name} {card.fashion.rule()}")
 }
 
 test "stepping takes the whole vocabulary through the cards" {
