@@ -20,8 +20,32 @@ pub type Game {
   // No card or late word is ever lost or doubled.
   claim is_permutation(@timeline, @puzzle.history)
   claim @step <= @timeline.size and (@step >= 1 or not @is_holding)
+  // Nothing that she does changes the puzzle itself.
+  claim every method { @puzzle == old @puzzle }
+  // With nothing held, only a tip changes the order.
+  claim every method except [take_tip] {
+    if not old @is_holding { @timeline == old @timeline }
+  }
+
+// The event at step `from` is now at step `to`, and the others are still in their order.
+pub spec fn is_carried(before: [Event], from: Int, after: [Event], to: Int) -> Bool {
+  1 <= from <= before.size
+    and 1 <= to <= after.size
+    and after[to - 1] == before[from - 1]
+    and after.without(to - 1) == before.without(from - 1)
+}
+
+// She has carried the event that she was holding, or else has only looked.
+pub spec fn moves_only_what_is_held(before: Game, after: Game) -> Bool {
+  if before.is_holding {
+    is_carried(before.timeline, before.step, after.timeline, after.step)
+  } else {
+    after.timeline == before.timeline and not after.is_holding
+  }
+}
 
 pub fn Game.new(take puzzle: Puzzle) -> Game {
+  claim result.puzzle == old puzzle and result.timeline == result.puzzle.dealt
   claim not reproduces(result.timeline, result.puzzle.entries)
 
   Game { timeline: puzzle.dealt, puzzle }
@@ -41,12 +65,22 @@ pub fn Game.effect_on(self, origin: Origin) -> Effect {
   effects.effect_at(@step, @timeline, origin)
 }
 
-pub fn Game.pick_up_or_put_down(edit self) { @is_holding = not @is_holding and @step >= 1 }
+pub fn Game.pick_up_or_put_down(edit self) {
+  claim @timeline == old @timeline and @step == old @step
+
+  @is_holding = not @is_holding and @step >= 1
+}
 
 // Steps through time, and takes along the event that she's holding. It stops at either end.
 pub fn Game.move(edit self, direction: Direction) {
-  // Only looking never changes the order.
-  claim if not old @is_holding { @timeline == old @timeline }
+  claim moves_only_what_is_held(old self, self)
+  claim @step == match direction {
+    :earlier => max(old @step - 1, if old @is_holding { 1 } else { 0 })
+    :later => min(old @step + 1, @timeline.size)
+  }
+
+  claim @is_holding
+    == (old @is_holding and not (@step != old @step and reproduces(@timeline, @puzzle.entries)))
 
   next = if direction is :earlier { @step - 1 } else { @step + 1 }
   first = if @is_holding { 1 } else { 0 }
@@ -63,14 +97,35 @@ pub fn Game.move(edit self, direction: Direction) {
 }
 
 pub fn Game.move_to_end(edit self, direction: Direction) {
+  claim moves_only_what_is_held(old self, self)
+
+  // She gets to the end, unless she lets go at a win on the way.
+  claim if @is_holding == old @is_holding {
+    @step == if direction is :later { @timeline.size } else if @is_holding { 1 } else { 0 }
+  } else {
+    reproduces(@timeline, @puzzle.entries)
+  }
+
   was_holding = @is_holding
-  for _ in 0..@timeline.size {
+  for moves in 0..@timeline.size {
+    invariant @puzzle == old @puzzle and @timeline.size == (old @timeline).size
+    invariant moves_only_what_is_held(old self, self)
+    invariant if @is_holding != was_holding {
+      reproduces(@timeline, @puzzle.entries)
+    } else if direction is :later {
+      @step >= moves
+    } else {
+      @step <= max(@timeline.size - moves, if was_holding { 1 } else { 0 })
+    }
+
     if @is_holding == was_holding { @move(direction) }
   }
 }
 
 // Follows the word this far down the glossary, or up it, and goes around at the ends.
 pub fn Game.follow_another(edit self, distance: Int) {
+  claim identical(self, Game { ..old self, followed: @followed })
+
   @followed = (@followed + distance).floor_mod(@puzzle.entries.size)
 }
 
@@ -87,6 +142,11 @@ pub fn Game.take_tip(edit self) {
     }
   }
 
+  // It moves just the event that she ends up looking at.
+  claim if not (old self).is_won() {
+    any from in 1..=@timeline.size { is_carried(old @timeline, from, @timeline, @step) }
+  }
+
   if @is_won() { return }
 
   real = @puzzle.history
@@ -96,6 +156,7 @@ pub fn Game.take_tip(edit self) {
   from = @timeline[place..].find(real[place]) else panic("the timeline has every event")
   event = @timeline.remove(place + from)
   @timeline.insert(place, event)
+  prove is_carried(old @timeline, place + from + 1, @timeline, place + 1)
   @step = place + 1
   @is_holding = false
   @revealed = max(@revealed, place + 1)
