@@ -3,6 +3,7 @@
 import random { Rng }
 import ./coining { coin_word, is_presentable }
 import ./deck { HandSize }
+import ./fairness { is_fair, max_changes_per_word }
 import ./fashions { Fashion }
 import ./history { Event, Origin }
 import ./puzzle { Puzzle }
@@ -22,9 +23,6 @@ pub table Level | title: Str | cards: HandSize | old_words: Size | late_words: S
 
 pub fn Level.number(self) -> Int { Int(self) + 1 }
 
-// A word that more cards than this have changed is too hard to read as a clue.
-const max_changes_per_word = 4
-
 // How many words are tried for each place in a glossary.
 const candidates_per_word = 30
 
@@ -36,6 +34,8 @@ data Clue { word: Word, target: Word, changes: Size }
 
 // The same level and seed always give the same puzzle.
 pub fn generate(level: Level, seed: u32) -> Puzzle {
+  claim is_fair(result)
+
   var rng = random.stream(seed, level.number())
   loop {
     if try_to_generate(level, edit rng) is some(puzzle) { return puzzle }
@@ -67,16 +67,7 @@ fn try_to_generate(level: Level, edit rng: Rng) -> Puzzle? {
   }
 
   puzzle = try Puzzle.from_history(origins + late.sorted_by(origin => origin.meaning), history)
-  if is_nearly_solved(puzzle) or has_idle_event(puzzle) { none } else { puzzle }
-}
-
-fn is_nearly_solved(puzzle: Puzzle) -> Bool {
-  puzzle.count_explained(puzzle.dealt) * 2 > puzzle.entries.size
-}
-
-// An idle event has left no mark on the later glossary, so it's no fun to place.
-fn has_idle_event(puzzle: Puzzle) -> Bool {
-  puzzle.history.any(idle => puzzle.is_solved_by(puzzle.history.filter(event => event != idle)))
+  if is_fair(puzzle) { puzzle } else { none }
 }
 
 fn all_orders(count: Size) -> List<Order> {
