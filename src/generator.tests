@@ -32,35 +32,46 @@ fn permutations(events: [Event]) -> List<List<Event>> {
   })
 }
 
-test "a puzzle has its level's size, and its glossary comes from its history" {
-  set_time_limit(120s)
-  level = each(Level.all)
-  puzzle = generate(level, each(0, 1, 2, u32.max_value()))
+fn expect_size_and_history(level: Level, puzzle: Puzzle) {
   expect puzzle.history.size == level.cards + level.late_words
+  expect puzzle.history.all(event => puzzle.dealt.count(dealt => dealt == event) == 1)
   expect puzzle.entries.count(entry => entry.origin.is_late) == level.late_words
   expect later_glossary(puzzle).size == level.old_words + level.late_words
   expect play(puzzle, puzzle.history) == later_glossary(puzzle)
-  expect play(puzzle, puzzle.dealt) != later_glossary(puzzle)
 
   spellings = puzzle.entries.flat_map(entry => [entry.origin.word, entry.target])
   expect Set.of(spellings).size == spellings.size
   expect spellings.all(word => is_presentable(word))
 }
 
-test "an order wins just when it gives the later glossary" {
-  puzzle = generate(each(Level.lane, Level.market, Level.station), u32(each(0..5)))
-  for order in permutations(puzzle.dealt) {
-    expect puzzle.is_solved_by(order) == (play(puzzle, order) == later_glossary(puzzle))
+fn expect_deal_explains_at_most_half(puzzle: Puzzle) {
+  city = play(puzzle, puzzle.dealt)
+  right = later_glossary(puzzle).count((meaning, target) => city.get(meaning) == target)
+  expect right < city.size and right <= city.size - right
+}
+
+fn expect_every_card_leaves_a_mark(puzzle: Puzzle) {
+  for left_out in puzzle.history {
+    expect play(puzzle, puzzle.history.filter(event => event != left_out)) != later_glossary(puzzle)
   }
 }
 
-test "few orders of the cards explain the old words, and none lets a late word join first or last" {
-  set_time_limit(120s)
-  level = each(Level.all)
-  puzzle = generate(level, each(3, 4))
-  old_entries = puzzle.entries.filter(entry => not entry.origin.is_late)
-  orders = permutations(puzzle.dealt[..level.cards])
-    .filter(order => old_entries.all(entry => entry.is_explained_by(order)))
+fn expect_one_to_four_changes(puzzle: Puzzle) {
+  cities = List.filled_by(puzzle.history.size + 1, step => play(puzzle, puzzle.history[..step]))
+  for meaning in later_glossary(puzzle).keys() {
+    var forms = List<Word>()
+    for city in cities {
+      if city.get(meaning) is some(form) { forms.push(form) }
+    }
+
+    forms.dedup()
+    expect 1 <= forms.size - 1 <= 4
+  }
+}
+
+// Few orders of the cards explain the old words, and none lets a late word join first or last.
+fn expect_order_matters(level: Level, puzzle: Puzzle) {
+  orders = orders_for_old_words(level, puzzle)
   expect 1 <= orders.size <= level.max_orders
 
   for order in orders {
@@ -72,11 +83,72 @@ test "few orders of the cards explain the old words, and none lets a late word j
   }
 }
 
-test "every card leaves its mark" {
-  puzzle = generate(each(Level.lane, Level.docks), u32(each(0..5)))
-  for left_out in puzzle.history {
-    expect play(puzzle, puzzle.history.filter(event => event != left_out)) != later_glossary(puzzle)
+fn orders_for_old_words(level: Level, puzzle: Puzzle) -> List<List<Event>> {
+  old_entries = puzzle.entries.filter(entry => not entry.origin.is_late)
+  permutations(puzzle.dealt[..level.cards])
+    .filter(order => old_entries.all(entry => entry.is_explained_by(order)))
+}
+
+// Making a puzzle is the slow part, so each one is tried against all of the rules.
+fn expect_every_rule(level: Level, number: u32) {
+  puzzle = generate(level, number)
+  expect_size_and_history(level, puzzle)
+  expect_deal_explains_at_most_half(puzzle)
+  expect_every_card_leaves_a_mark(puzzle)
+  expect_one_to_four_changes(puzzle)
+  expect_order_matters(level, puzzle)
+}
+
+test "the first puzzles of every level keep every rule, and so does the last" {
+  set_time_limit(120s)
+  level = each(Level.all)
+  count = match level {
+    :city => 20
+    :old_town => 50
+    else => 200
   }
+
+  numbers = List.filled_by(count, at => u32(at)) + [u32.max_value()]
+  expect_every_rule(level, each(numbers))
+}
+
+test "any puzzle keeps every rule" (level: Level, number: u32) {
+  set_time_limit(120s)
+  expect_every_rule(level, number)
+}
+
+fn expect_same_verdict(puzzle: Puzzle, order: [Event]) {
+  city = play(puzzle, order)
+  expect puzzle.entries.all(entry => entry.origin.after(order) == city.get(entry.origin.meaning))
+  expect puzzle.is_solved_by(order) == (city == later_glossary(puzzle))
+}
+
+test "an order wins just when it gives the later glossary, of all orders up to level 5" {
+  set_time_limit(120s)
+  puzzle = generate(each(Level.all[..5]), u32(each(0..5)))
+  for order in permutations(puzzle.dealt) { expect_same_verdict(puzzle, order) }
+}
+
+// These levels have too many orders to try them all, and a random one would hardly ever win.
+test "at levels 6 and 7 too, wherever the late words join cards that are right or shuffled" {
+  set_time_limit(120s)
+  level = each(Level.old_town, Level.city)
+  puzzle = generate(level, u32(each(0..5)))
+  var orders = orders_for_old_words(level, puzzle), rng = random.new(1)
+  for _ in 0..10 {
+    var cards = copy puzzle.dealt[..level.cards]
+    rng.shuffle(edit cards)
+    orders.push(cards)
+  }
+
+  for arrival in puzzle.dealt[level.cards..] {
+    orders = orders.flat_map(order => {
+      List.filled_by(order.size + 1, at => order[..at] + [arrival] + order[at..])
+    })
+  }
+
+  expect orders.has(puzzle.history)
+  for order in orders { expect_same_verdict(puzzle, order) }
 }
 
 test "a seed repeats its puzzle, and another seed gives another" {
