@@ -37,6 +37,18 @@ pub fn Origin.after(self, events: [Event]) -> Word? {
   apply_cards(@word, events[start..])
 }
 
+// The brief's own rule, an event at a time: a card applies to every word that's present, and an
+// arrival brings in its own word as it was first heard.
+pub proof fn one_more_event(origin: Origin, events: [Event], at: Size) {
+  require at < events.size
+
+  claim origin.after(events[..at + 1]) == match (origin.after(events[..at]), events[at]) {
+    (some(word), :change(card)) => some(card.fashion.apply(word))
+    (none, :arrival(meaning)) if meaning == origin.meaning => some(origin.word)
+    (before, _) => before
+  }
+}
+
 fn apply_cards(word: Word, events: [Event]) -> Word {
   claim result == changed_by(word, events)
 
