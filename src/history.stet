@@ -1,6 +1,6 @@
 // A history is a list of events: fashions that swept the city, and words that joined late.
 import ./fashions { Fashion }
-import ./words { Word }
+import ./words { Word, has_vowel }
 
 pub data Card { name: Text, fashion: Fashion }
 
@@ -33,6 +33,9 @@ pub fn Origin.after(self, events: [Event]) -> Word? {
     }
   }
 
+  // No history wears it down to nothing.
+  claim if has_vowel(@word) and result is some(form) { has_vowel(form) }
+
   start = if @is_late { (try events.find(:arrival(@meaning))) + 1 } else { 0 }
   apply_cards(@word, events[start..])
 }
@@ -51,6 +54,7 @@ pub proof fn one_more_event(origin: Origin, events: [Event], at: Size) {
 
 fn apply_cards(word: Word, events: [Event]) -> Word {
   claim result == changed_by(word, events)
+  claim if has_vowel(word) { has_vowel(result) }
 
   var form = word
   for event in events {
