@@ -84,6 +84,7 @@ test "a step shows the chances that it creates and destroys" {
   flipped = screen_of(edit app, "j")
   expect has_line(flipped, "» bread kami kami → mika -B mika misa ✗")
   expect has_line(flipped, "A changes 1 word. Chances destroyed: -B.")
+  expect has_line(screen_of(edit app, "j"), "B finds no word to change here.")
 }
 
 test "the followed word's story runs down beside the timeline" {
@@ -124,6 +125,14 @@ test "a window that's too small says so, and takes no moves" {
   expect app.game.step == 0
 }
 
+test "in a window that's too small, no other key does anything, even under a dialog" {
+  var app = sample_app()
+  _ = screen_of(edit app, each("jj", "jj ", "?", "nj"))
+  before = copy app
+  _ = screen_of(edit app, each(Press.all.map(press => press.bytes) + ["n", "?", escape]), (79, 24))
+  expect app == before
+}
+
 test "no order makes a word too long for its column" {
   var rng = random.new(1)
   for _ in 0..20_000 {
@@ -147,6 +156,14 @@ test "a win offers the next level, and is remembered" {
   expect screen_after(winning_keys + "n\r").contains("Level 2: Fish Market, puzzle 2")
   screen = screen_after(winning_keys + "n\rn")
   expect screen.contains("✓ 1  Lantern Lane") and not screen.contains("✓ 2")
+}
+
+test "a win lasts only while its order does, and so does its tick" {
+  expect screen_after(winning_keys + "gjl").contains("Solved")
+  spoiled = winning_keys + " k"
+  expect not screen_after(spoiled).contains("Solved")
+  expect not screen_after(spoiled + each("n", "n\rn")).contains("✓ 1")
+  expect screen_after(winning_keys + each("n", "n\rn\rn")).contains("✓ 1")
 }
 
 test "any level can be chosen, and leaving a puzzle doesn't count as solving it" {
@@ -180,4 +197,108 @@ test "after any keys, the win is announced just when every word is ticked" (choi
     screen = render(edit session, edit app).text()
     if app.dialog is none { expect screen.contains("Solved") == not screen.contains("✗") }
   }
+}
+
+table Press   | bytes: Str {
+  up_arrow    | "\x1b[A"
+  down_arrow  | "\x1b[B"
+  right_arrow | "\x1b[C"
+  left_arrow  | "\x1b[D"
+  home        | "\x1b[H"
+  end         | "\x1b[F"
+  enter       | "\r"
+  space       | " "
+  k           | "k"
+  j           | "j"
+  l           | "l"
+  h           | "h"
+  g           | "g"
+  capital_g   | "G"
+  t           | "t"
+}
+
+// A plain model of the keys, written from README.md and NOTES.md. It doesn't use Game.
+data Player {
+  puzzle: Puzzle,
+  rows: List<Event>,
+  step: Int = 0,
+  is_holding: Bool = false,
+  followed: Int = 0,
+}
+
+fn Player.press(edit self, press: Press) {
+  last_word = @puzzle.entries.size - 1
+  match press {
+    :up_arrow | :k => @go_toward(@step - 1)
+    :down_arrow | :j => @go_toward(@step + 1)
+    :home | :g => @go_toward(0)
+    :end | :capital_g => @go_toward(@rows.size)
+    :left_arrow | :h => @followed = if @followed == 0 { last_word } else { @followed - 1 }
+    :right_arrow | :l => @followed = if @followed == last_word { 0 } else { @followed + 1 }
+    :enter | :space => if @step > 0 { @is_holding = not @is_holding }
+    :t => if not @puzzle.is_solved_by(@rows) {
+      (@step, @is_holding) = (1, false)
+      while @rows[..@step] == @puzzle.history[..@step] { @step += 1 }
+      told = @puzzle.history[..@step]
+      @rows = told + @rows.filter(row => not told.has(row))
+    }
+  }
+}
+
+fn Player.go_toward(edit self, wanted: Int) {
+  goal = wanted.clamp(if @is_holding { 1 } else { 0 }, @rows.size)
+  while @step != goal {
+    from = @step
+    @step += (goal - from).sign()
+    if not @is_holding { continue }
+
+    held = @rows.remove(from - 1)
+    @rows.insert(@step - 1, held)
+    if @puzzle.is_solved_by(@rows) {
+      @is_holding = false
+      return
+    }
+  }
+}
+
+fn expect_shows(screen: Str, player: Player) {
+  lines = screen.lines()
+  top = lines.find_where(line => line.contains("Earlier glossary")) else panic("no timeline")
+  expect lines[top + player.step].starts_with(if player.is_holding { "↕" } else { "▸" })
+  for at, row in player.rows {
+    expect lines[top + 1 + at].contains(match row {
+      :change(card) => card.name
+      :arrival(meaning) => "'{meaning}' joins"
+    })
+  }
+
+  heading = lines.find_where(line => line.contains("Ends up as")) else panic("no glossary")
+  for at, entry in player.puzzle.entries {
+    cells = lines[heading + 1 + at].words().list()
+    outcome = words.spelling(entry.origin.after(player.rows) else panic("it has joined"))
+    target = words.spelling(entry.target)
+    verdict = if outcome == target { "✓" } else { "✗" }
+    expect cells.has("»") == (at == player.followed) and cells.has(entry.origin.meaning)
+    expect cells.last_items(3).join(" ") == "{outcome} {target} {verdict}"
+  }
+
+  expect screen.contains("Solved") == not screen.contains("✗")
+}
+
+test "the screen follows a plain model of the keys, at every level" {
+  set_time_limit(120s)
+  var app = App.new(each(Level.all), u32(each(0..3))), session = ui.Session.new((80, 24))
+  var player = Player { puzzle: app.game.puzzle, rows: app.game.puzzle.dealt }
+  var rng = random.new(app.seed), has_won = false
+  expect_shows(render(edit session, edit app).text(), player)
+  for turn in 0..400 {
+    // A run of tips now and then takes her to a win, which random keys would seldom reach.
+    press = if turn % 100 >= 92 { Press.t } else { Press.all[rng.below(Press.all.size)] }
+    session.send_keys(press.bytes)
+    player.press(press)
+    expect_shows(render(edit session, edit app).text(), player)
+    has_won = has_won or app.game.is_won()
+  }
+
+  expect has_won
 }
