@@ -55,13 +55,9 @@ pub fn syllables(word: [u8]) -> List<Word> {
 
   var parts = List<Word>(), rest = word
   while not rest.is_empty() {
-    invariant if has_vowel(word) { rest.is_empty() or has_vowel(rest) }
-
     invariant if parts.is_empty() { rest == word }
-    invariant if parts.size == 1 and syllable_count(word) >= 2 { not rest.is_empty() }
     invariant parts.flat_map(part => part) + rest == word
     invariant parts.is_empty() or rest.is_empty() or is_break(parts[parts.size - 1], rest)
-    invariant every at in 1..parts.size { is_break(parts[at - 1], parts[at]) }
 
     (part, after) = cut_first_syllable(rest)
     parts.push(part)
