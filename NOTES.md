@@ -13,6 +13,7 @@
 4. However I move them, no card or late word is ever lost or doubled.
 5. No puzzle is already solved when I get it, and the order of its cards matters.
 6. A card does just what its text says, and never wears a word down to nothing.
+7. A level and a puzzle number that I pass on give my friend the same puzzle, in any version.
 
 ## Other rules
 - A syllable has one vowel, and starts at the consonant just before it. Two vowels in a row are two
@@ -21,8 +22,8 @@
 - A card fits a word only if it would change its spelling.
 - Cards are dealt and lettered by name, with the arrivals after them. The deal explains at most half
   of the words.
-- In the real history, every card leaves a mark on the later glossary, and no word is changed by more
-  than four cards. Each late word misses a card and is changed by one.
+- In the real history, every card leaves a mark on the later glossary, and each word is changed by
+  one to four cards. Each late word misses a card that would have changed it.
 - No spelling appears twice in a puzzle's glossaries, and a short list of rude ones is kept out of
   them. The forms in between aren't screened.
 - A row that's being carried is put down as soon as the order wins. The player may go on exploring,
