@@ -152,6 +152,12 @@ test "the instructions fit, and the board takes no moves behind them" {
   expect not screen_after("?" + each(" ", "?", escape)).contains("How to play")
 }
 
+test "the instructions say how to start in the smallest window that level 1 asks for" {
+  var app = App.new(:lane, 1)
+  expect screen_of(edit app, "", (80, 14)).contains("at least 80 by 15")
+  expect screen_of(edit app, "?", (80, 15)).contains("Press Space to play")
+}
+
 test "a win offers the next level, and is remembered" {
   expect screen_after(winning_keys + "n\r").contains("Level 2: Fish Market, puzzle 2")
   screen = screen_after(winning_keys + "n\rn")
