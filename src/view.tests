@@ -158,6 +158,36 @@ test "the instructions say how to start in the smallest window that level 1 asks
   expect screen_of(edit app, "?", (80, 15)).contains("Press Space to play")
 }
 
+// The words inside the dialog's box, without its border or a scroll bar.
+fn dialog_lines(screen: Str) -> List<Text> {
+  rows = screen.lines().map(line => line.char_list())
+  top = rows.find_where(row => row.has('╭')) else panic("no dialog")
+  bottom = rows.find_where(row => row.has('╰')) else panic("the dialog has no end")
+  left = rows[top].find('╭') else panic("it was just found")
+  right = rows[top].find('╮') else panic("the dialog is too wide")
+  rows[top + 1..bottom].map(row => {
+    text = row[left + 1..right].filter(cell => cell is not '│' | '┃').map(cell => "{cell}").join("")
+    text.words().list().join(" ")
+  })
+}
+
+test "in any window that's accepted, a dialog shows its way out, and the arrows reach all of it" {
+  (opener, way_out) = each(("?", "Press Space to play, or q to quit"), ("n", "Esc back"))
+  var app = sample_app(), session = ui.Session.new((each(80, 81, 132), each(14..=26)))
+  whole = dialog_lines(screen_of(edit app, opener, (80, 60)))
+  for key in each([down, up], ["j", "k"]) {
+    var seen = Set<Text>()
+    for _ in whole {
+      screen = render(edit session, edit app).text()
+      expect screen.contains(way_out)
+      seen.extend(dialog_lines(screen))
+      session.send_keys(key)
+    }
+
+    expect whole.all(line => seen.has(line))
+  }
+}
+
 test "a win offers the next level, and is remembered" {
   expect screen_after(winning_keys + "n\r").contains("Level 2: Fish Market, puzzle 2")
   screen = screen_after(winning_keys + "n\rn")
