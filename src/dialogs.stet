@@ -21,35 +21,47 @@ const keys = [
   ("n", "choose a new puzzle"),
 ]
 
+// The height of the instructions, with their box, when all of them are shown.
+const help_rows = 21
+
 const muted = Style { dim: true }
 
-pub fn show(edit app: App) {
+pub fn show(edit app: App, window_rows: Size) {
   match app.dialog {
     none => {}
-    some(:help) => help(edit app)
+    some(:help) => help(edit app, window_rows)
     some(:levels(highlighted)) => levels(edit app, highlighted)
   }
 }
 
-fn help(edit app: App) {
-  ui.dialog("help", "How to play", width: :fixed(76), () => {
+// In a short window the instructions scroll, and the line that says how to go on stays in sight.
+fn help(edit app: App, window_rows: Size) {
+  rows = min(window_rows, help_rows)
+  title = if rows < help_rows { "How to play (↑↓ scroll for more)" } else { "How to play" }
+  ui.dialog("help", title, width: :fixed(76), height: :fixed(rows), () => {
     ui.column(gap: 1, padding: (1, 0), () => {
-      ui.text(story)
-      ui.column(
-        () => for (key, action) in keys {
-          ui.row(() => {
-            ui.label(key, style: Style { color: :cyan, bold: true }, width: :fixed(15))
-            ui.label(action)
-          })
-        }
-      )
+      ui.scroll("instructions", instructions)
       ui.label("Press Space to play, or q to quit.", style: muted)
     })
+
+    if ui.is_pressed(:char('k')) { ui.scroll_by("instructions", -1) }
+    if ui.is_pressed(:char('j')) { ui.scroll_by("instructions", 1) }
 
     closers: List<tui.Key> = [:char(' '), :enter, :escape, :char('?')]
     if closers.any(key => ui.is_pressed(key)) { app.dialog = none }
     if ui.is_pressed(:char('q')) { ui.quit() }
   })
+}
+
+fn instructions() {
+  ui.text(story)
+  ui.label("")
+  for (key, action) in keys {
+    ui.row(() => {
+      ui.label(key, style: Style { color: :cyan, bold: true }, width: :fixed(15))
+      ui.label(action)
+    })
+  }
 }
 
 fn levels(edit app: App, highlighted: Level) {

@@ -21,7 +21,7 @@ pub fn show(edit app: App) {
     } else {
       // The instructions fill most of the screen, and scraps of the board would only clutter them.
       if app.dialog != :help { play(edit app) }
-      dialogs.show(edit app)
+      dialogs.show(edit app, rows)
     }
   })
 

@@ -158,6 +158,11 @@ test "the instructions say how to start in the smallest window that level 1 asks
   expect screen_of(edit app, "?", (80, 15)).contains("Press Space to play")
 }
 
+test "the instructions offer to scroll just when their end is out of sight" {
+  screen = screen_after("?", (80, each(14..=26)))
+  expect screen.contains("scroll for more") == not screen.contains("choose a new puzzle")
+}
+
 // The words inside the dialog's box, without its border or a scroll bar.
 fn dialog_lines(screen: Str) -> List<Text> {
   rows = screen.lines().map(line => line.char_list())
