@@ -133,6 +133,12 @@ test "in a window that's too small, no other key does anything, even under a dia
   expect app == before
 }
 
+test "a rude spelling isn't shown as what a word ends up as" {
+  (number, rude) = each((u32(292), "nazi"), (u32(473), "penis"), (u32(678), "rape"))
+  var app = App.new(:lane, number)
+  expect not screen_of(edit app, "").contains(rude)
+}
+
 test "no order makes a word too long for its column" {
   var rng = random.new(1)
   for _ in 0..20_000 {
