@@ -31,7 +31,7 @@ pub fn coin_word(edit rng: Rng) -> Word {
 }
 
 // Random syllables now and then spell a slur or an obscenity.
-const unwanted = [
+pub const unwanted = [
   "anal", "anus", "dik", "kike", "kok", "kum", "kunt", "nazi", "paki", "pedo", "penis", "pis",
   "porn", "puta", "puto", "rape", "semen", "tard", "tit", "turd",
 ]

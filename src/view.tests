@@ -3,9 +3,9 @@ import random
 import ./coining
 import ./deck
 import ./generator { Level }
-import ./history { Event }
+import ./history { Event, Origin }
 import ./puzzle { Puzzle }
-import ./samples { ending, lisp, origins, sample_puzzle, tram }
+import ./samples { clip, ending, lisp, origins, sample_puzzle, tram }
 import ./words
 
 const up = "\x1b[A"
@@ -137,6 +137,39 @@ test "a rude spelling isn't shown as what a word ends up as" {
   (number, rude) = each((u32(292), "nazi"), (u32(473), "penis"), (u32(678), "rape"))
   var app = App.new(:lane, number)
   expect not screen_of(edit app, "").contains(rude)
+}
+
+// Follows each word through every step. Dots between syllables don't hide anything from a reader.
+fn expect_nothing_rude(puzzle: Puzzle) {
+  var app = sample_app(), session = ui.Session.new((80, 24))
+  app.game = Game.new(puzzle)
+  for _ in puzzle.entries {
+    for _ in 0..=puzzle.dealt.size {
+      screen = render(edit session, edit app).text().replace("·", "")
+      for rude in coining.unwanted { expect not screen.contains(rude) }
+      session.send_keys("j")
+    }
+
+    session.send_keys("gl")
+  }
+}
+
+test "no part of the screen shows any rude spelling, alone or inside a word" {
+  set_time_limit(120s)
+  rude = each(coining.unwanted)
+  word = each("{rude}", "{rude}a", "sa{rude}", "{rude}{rude}ri").into_bytes()
+  words_in_play: List<Origin> = [
+    origins[0],
+    Origin { meaning: "fool", word },
+    Origin { meaning: "tram", word, is_late: true },
+  ]
+  history = [tram, clip, lisp, ending]
+  expect_nothing_rude(Puzzle.from_history(words_in_play, history) else panic("it's a puzzle"))
+}
+
+test "no step of a generated puzzle shows a rude spelling" {
+  set_time_limit(120s)
+  expect_nothing_rude(generator.generate(:station, u32(each(0..100))))
 }
 
 test "no order makes a word too long for its column" {
