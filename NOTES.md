@@ -25,7 +25,8 @@
 - In the real history, every card leaves a mark on the later glossary, and each word is changed by
   one to four cards. Each late word misses a card that would have changed it.
 - No spelling appears twice in a puzzle's glossaries, and a short list of rude ones is kept out of
-  them. The forms in between aren't screened.
+  them. If the cards make one on the way, even inside a longer word, its vowels are printed as `_`.
+  The cards still work on the real letters.
 - A row that's being carried is put down as soon as the order wins. The player may go on exploring,
   and the win lasts only while the order does.
 - A tip follows the real history, so it may move a row that would have suited another winning order.

@@ -3,8 +3,8 @@ import extra/tui { Frame, Style }
 import ./app { App }
 import ./effects { Effect }
 import ./game { Game }
+import ./printing { dotted, printed }
 import ./puzzle { Entry, Puzzle }
-import ./words { dotted, spelling }
 
 pub const columns = 80
 
@@ -132,9 +132,9 @@ fn draw_entry(edit frame: Frame, row: Int, entry: Entry, game: Game) {
   origin = entry.origin
   frame.put(meaning_at, row, origin.meaning, plain)
   if origin.is_late {
-    frame.put(earlier_at, row, "{spelling(origin.word)}*", late_style)
+    frame.put(earlier_at, row, "{printed(origin.word)}*", late_style)
   } else {
-    frame.put(earlier_at, row, spelling(origin.word), plain)
+    frame.put(earlier_at, row, printed(origin.word), plain)
   }
 
   draw_effect(edit frame, row, game.effect_on(origin), game.puzzle)
@@ -146,19 +146,19 @@ fn draw_entry(edit frame: Frame, row: Int, entry: Entry, game: Game) {
     ("✗", wrong_style)
   }
 
-  frame.put(outcome_at, row, spelling(outcome), style)
-  frame.put(later_at, row, spelling(entry.target), Style { bold: true })
+  frame.put(outcome_at, row, printed(outcome), style)
+  frame.put(later_at, row, printed(entry.target), Style { bold: true })
   frame.put(verdict_at, row, verdict, style)
 }
 
 fn draw_effect(edit frame: Frame, row: Int, effect: Effect, puzzle: Puzzle) {
   match effect {
     :absent => frame.put(now_at, row, "(not yet)", muted)
-    :joined(word) => frame.put(now_at, row, "{spelling(word)} joins", late_style)
-    :unchanged(word) => frame.put(now_at, row, spelling(word), plain)
+    :joined(word) => frame.put(now_at, row, "{printed(word)} joins", late_style)
+    :unchanged(word) => frame.put(now_at, row, printed(word), plain)
     :changed(change) => {
-      frame.put(now_at, row, "{spelling(change.before)} → ", plain)
-      frame.append(spelling(change.after), changed_style)
+      frame.put(now_at, row, "{printed(change.before)} → ", plain)
+      frame.append(printed(change.after), changed_style)
 
       created = if change.created.is_empty() { "" } else { "+" + puzzle.letters(change.created) }
       frame.put(chances_at, row, created, right_style)

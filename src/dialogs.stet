@@ -9,7 +9,7 @@ const story = """
 
   A card changes every word that it fits, once, as it passes. A word with a * came late, and the cards before it never touch it. Work out when it joined, and move its row there.
 
-  Each vowel has a syllable of its own, which starts at the consonant just before it: ka·ri·mo, kan·tel, mu·a.
+  Each vowel has a syllable of its own, which starts at the consonant just before it: ka·ri·mo, kan·tel, mu·a. A _ stands for a vowel, where a word has turned out rude.
   """
 
 const keys = [
@@ -22,7 +22,7 @@ const keys = [
 ]
 
 // The height of the instructions, with their box, when all of them are shown.
-const help_rows = 21
+const help_rows = 22
 
 const muted = Style { dim: true }
 

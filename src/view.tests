@@ -4,6 +4,7 @@ import ./coining
 import ./deck
 import ./generator { Level }
 import ./history { Event, Origin }
+import ./printing
 import ./puzzle { Puzzle }
 import ./samples { clip, ending, lisp, origins, sample_puzzle, tram }
 import ./words
@@ -178,7 +179,7 @@ test "no order makes a word too long for its column" {
     var word = coining.coin_word(edit rng)
     for card in deck.draw_hand(7, edit rng) {
       word = card.fashion.apply(word)
-      expect word.size <= 11 and words.dotted(word).char_count() <= 19
+      expect word.size <= 11 and printing.dotted(word).char_count() <= 19
     }
   }
 }
@@ -359,7 +360,7 @@ fn expect_shows(screen: Str, player: Player) {
     target = words.spelling(entry.target)
     verdict = if outcome == target { "✓" } else { "✗" }
     expect cells.has("»") == (at == player.followed) and cells.has(entry.origin.meaning)
-    expect cells.last_items(3).join(" ") == "{outcome} {target} {verdict}"
+    expect cells.last_items(3).join(" ") == "{printing.printed(outcome)} {target} {verdict}"
   }
 
   expect screen.contains("Solved") == not screen.contains("✗")

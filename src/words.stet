@@ -68,6 +68,3 @@ pub fn syllables(word: [u8]) -> List<Word> {
 }
 
 pub fn spelling(word: [u8]) -> Text { word.utf8_lossy() }
-
-// Spells the word with a dot between its syllables.
-pub fn dotted(word: [u8]) -> Text { syllables(word).map(part => spelling(part)).join("·") }

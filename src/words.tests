@@ -1,3 +1,5 @@
+import ./printing { dotted }
+
 test "a consonant goes with the vowel right after it" {
   expect dotted("karimo") == "ka·ri·mo"
   expect dotted("kantel") == "kan·tel"
