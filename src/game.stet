@@ -20,6 +20,7 @@ pub type Game {
   // No card or late word is ever lost or doubled.
   claim is_permutation(@timeline, @puzzle.history)
   claim @step <= @timeline.size and (@step >= 1 or not @is_holding)
+  claim @followed < @puzzle.entries.size and @revealed <= @timeline.size
   // Nothing that she does changes the puzzle itself.
   claim every method { @puzzle == old @puzzle }
   // With nothing held, only a tip changes the order.
@@ -41,6 +42,22 @@ pub spec fn moves_only_what_is_held(before: Game, after: Game) -> Bool {
     is_carried(before.timeline, before.step, after.timeline, after.step)
   } else {
     after.timeline == before.timeline and not after.is_holding
+  }
+}
+
+// The order would win if she carried the event that she's at to this step.
+spec fn wins_at(game: Game, step: Int) -> Bool {
+  any order: List<Event> {
+    is_carried(game.timeline, game.step, order, step) and reproduces(order, game.puzzle.entries)
+  }
+}
+
+// She has held on to the event at no step where it would have won, other than where she began.
+spec fn passes_no_win(before: Game, after: Game) -> Bool {
+  every step in min(before.step, after.step)..=max(before.step, after.step) {
+    if before.is_holding and step != before.step and wins_at(before, step) {
+      step == after.step and not after.is_holding
+    }
   }
 }
 
@@ -67,6 +84,7 @@ pub fn Game.effect_on(self, origin: Origin) -> Effect {
 
 pub fn Game.pick_up_or_put_down(edit self) {
   claim @timeline == old @timeline and @step == old @step
+  claim if @step >= 1 { @is_holding != old @is_holding }
 
   @is_holding = not @is_holding and @step >= 1
 }
@@ -106,10 +124,14 @@ pub fn Game.move_to_end(edit self, direction: Direction) {
     reproduces(@timeline, @puzzle.entries)
   }
 
+  // She lets go at the first win.
+  claim passes_no_win(old self, self)
+
   was_holding = @is_holding
   for moves in 0..@timeline.size {
     // Carrying a row several times comes to carrying it once.
     invariant moves_only_what_is_held(old self, self)
+    invariant passes_no_win(old self, self)
     invariant if @is_holding != was_holding {
       reproduces(@timeline, @puzzle.entries)
     } else if direction is :later {

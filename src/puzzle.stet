@@ -28,6 +28,11 @@ pub type Puzzle {
 // Writes the later glossary by playing the history. Returns none if a late word never joins, or if
 // the events would be dealt in a winning order.
 pub fn Puzzle.from_history(origins: [Origin], history: [Event]) -> Puzzle? {
+  // The puzzle has just the words and the history that it was given.
+  claim if result is some(puzzle) {
+    puzzle.history == history and puzzle.entries.map(entry => entry.origin) == origins
+  }
+
   var entries = List<Entry>()
   for origin in origins {
     entries.push(Entry { origin, target: try origin.after(history) })
