@@ -4,7 +4,7 @@ import ./coining
 import ./deck
 import ./generator { Level }
 import ./history { Event, Origin }
-import ./printing
+import ./printing { dotted, printed }
 import ./puzzle { Puzzle }
 import ./samples { clip, ending, lisp, origins, sample_puzzle, tram }
 import ./words
@@ -179,7 +179,7 @@ test "no order makes a word too long for its column" {
     var word = coining.coin_word(edit rng)
     for card in deck.draw_hand(7, edit rng) {
       word = card.fashion.apply(word)
-      expect word.size <= 11 and printing.dotted(word).char_count() <= 19
+      expect word.size <= 11 and dotted(word).char_count() <= 19
     }
   }
 }
@@ -305,6 +305,7 @@ data Player {
   step: Int = 0,
   is_holding: Bool = false,
   followed: Int = 0,
+  tips: List<Int> = [],  // the step that each tip put right
 }
 
 fn Player.press(edit self, press: Press) {
@@ -320,6 +321,7 @@ fn Player.press(edit self, press: Press) {
     :t => if not @puzzle.is_solved_by(@rows) {
       (@step, @is_holding) = (1, false)
       while @rows[..@step] == @puzzle.history[..@step] { @step += 1 }
+      @tips.push(@step)
       told = @puzzle.history[..@step]
       @rows = told + @rows.filter(row => not told.has(row))
     }
@@ -342,6 +344,28 @@ fn Player.go_toward(edit self, wanted: Int) {
   }
 }
 
+// The letters of the cards still to come that fit `word` and not `other`, after a sign.
+fn Player.chances(self, sign: Str, word: [u8], other: [u8]) -> Text {
+  var letters = ""
+  for at, row in @puzzle.dealt {
+    :change(card) = row else continue
+    if @rows[@step..].has(row) and card.fashion.fits(word) and not card.fashion.fits(other) {
+      letters.add("ABCDEFG"[at..at + 1])
+    }
+  }
+
+  if letters.is_empty() { "" } else { "{sign}{letters}" }
+}
+
+// What a word's row should have under "At this step" and "Chances".
+fn Player.step_cells(self, origin: Origin) -> Text {
+  now = origin.after(@rows[..@step]) else return "(not yet)"
+  was = origin.after(@rows[..max(@step - 1, 0)]) else return "{printed(now)} joins"
+  if was == now { return printed(now) }
+
+  "{printed(was)} → {printed(now)} {@chances("+", now, was)}{@chances("-", was, now)}".trim()
+}
+
 fn expect_shows(screen: Str, player: Player) {
   lines = screen.lines()
   top = lines.find_where(line => line.contains("Earlier glossary")) else panic("no timeline")
@@ -351,6 +375,9 @@ fn expect_shows(screen: Str, player: Player) {
       :change(card) => card.name
       :arrival(meaning) => "'{meaning}' joins"
     })
+
+    is_vouched_for = row == player.puzzle.history[at] and player.tips.any(step => at < step)
+    expect lines[top + 1 + at].contains("✓") == is_vouched_for
   }
 
   heading = lines.find_where(line => line.contains("Ends up as")) else panic("no glossary")
@@ -360,10 +387,21 @@ fn expect_shows(screen: Str, player: Player) {
     target = words.spelling(entry.target)
     verdict = if outcome == target { "✓" } else { "✗" }
     expect cells.has("»") == (at == player.followed) and cells.has(entry.origin.meaning)
-    expect cells.last_items(3).join(" ") == "{printing.printed(outcome)} {target} {verdict}"
+    expect cells.last_items(3).join(" ") == "{printed(outcome)} {target} {verdict}"
+
+    earlier = words.spelling(entry.origin.word) + if entry.origin.is_late { "*" } else { "" }
+    expect cells[..cells.size - 3].join(" ").trim_prefix("» ")
+      == "{entry.origin.meaning} {earlier} {player.step_cells(entry.origin)}"
   }
 
   expect screen.contains("Solved") == not screen.contains("✗")
+
+  total = player.puzzle.entries.size
+  expect screen.contains(match (screen.count("✗"), player.tips.size) {
+    (0, 0) => "Solved unaided"
+    (0, tips) => "Solved with {tips} tip"
+    (wrong, _) => "later glossary: {total - wrong} of {total}"
+  })
 }
 
 test "the screen follows a plain model of the keys, at every level" {
