@@ -4,6 +4,16 @@
 - The brief doesn't say what the player knows about a late word. Here she's told which words are
   late, and how each was spelled when it joined. She only has to find when that was.
 - The brief doesn't ask for saved progress, so nothing is saved.
+- May the list of rude spellings grow? It lacks some, such as the slur in the glossary of level 4,
+  puzzle 83. Adding one would replace the puzzles that have it, and some others, against rule 7.
+  Masking it would hide letters of a glossary. So the list stays as it is.
+- Should a rude spelling be masked inside a harmless word? Here it is, so about one puzzle in 25
+  opens with a blank. Masking only whole words would make that one in 300, but would show a slur
+  that has an ending.
+- Should a tip aim at the nearest winning order? Here it puts the first row right that departs from
+  the real history, even if another move would win at once.
+- Should a level that's too tall for the window be refused? Here it replaces the puzzle in play, and
+  she has to enlarge the window or quit.
 
 ## Rules that must always hold
 1. A card changes every word that it fits and that's in the city at the time, and never a word that
@@ -32,4 +42,5 @@
 - A tip follows the real history, so it may move a row that would have suited another winning order.
 - A new puzzle has the next number, and replaces the one in play. A level is ticked if its puzzle was
   won when she left it.
-- In a window that's too small, only q works.
+- In a window that's too small, only q works. In one that fits the board but not the instructions,
+  they scroll by ↑ ↓, or k j.
