@@ -30,6 +30,7 @@ fn masked(word: [u8]) -> List<u8> {
   // No other word loses a letter.
   claim if every rude in unwanted { not word.contains(rude) } { result == word }
 
+  // This is why a blank breaks up every rude spelling, and never makes another.
   prove every rude in unwanted { has_vowel(rude) and not rude.has('_') }
   List.filled_by(word.size, at => {
     is_hidden = is_vowel(word[at]) and unwanted.any(rude => is_inside(rude, word, at))
