@@ -140,6 +140,39 @@ test "a rude spelling isn't shown as what a word ends up as" {
   expect not screen_of(edit app, "").contains(rude)
 }
 
+test "level 4, puzzle 83 has no slur and no blank in its glossaries, and can be won" {
+  var app = App.new(:docks, 83)
+  puzzle = copy app.game.puzzle
+  screen = screen_of(edit app, "")
+  expect screen.contains("Level 4: The Docks, puzzle 83") and not screen.contains("sambo")
+  for entry in puzzle.entries {
+    expect [entry.origin.word, entry.target].all(word => screen.contains(words.spelling(word)))
+  }
+
+  expect puzzle.dealt.count(event => event is :change(_)) == 5
+  expect puzzle.entries.size == 7 and puzzle.entries.count(entry => entry.origin.is_late) == 1
+  expect screen_of(edit app, "ttttt").contains("Solved with")
+  expect App.new(:docks, 83).game.puzzle == puzzle
+}
+
+test "the puzzles on either side of it keep their words, and it's a copy of neither" {
+  (number, meaning, earlier, later) =
+    each((u32(82), "fool", "varasa", "lasalo"), (u32(84), "bridge", "meranen", "meranenu"))
+  puzzle = generator.generate(:docks, number)
+  entry = puzzle.entries.first_where(it => it.origin.meaning == meaning) else panic("it's gone")
+  expect printed(entry.origin.word) == earlier and printed(entry.target) == later
+  expect puzzle != generator.generate(:docks, 83)
+}
+
+test "a puzzle that's rude only between its glossaries is kept, and that word is masked" {
+  var app = App.new(:lane, 291)
+  expect has_line(screen_of(edit app, ""), "gossip pospa pospa posp_zi papozi ✗")
+
+  screen = screen_of(edit app, "l")
+  expect screen.contains("Following 'gossip'")
+  expect screen.lines().any(line => line.starts_with("  A ") and line.contains("pos·p_·zi"))
+}
+
 // Follows each word through every step. Dots between syllables don't hide anything from a reader.
 fn expect_nothing_rude(puzzle: Puzzle) {
   var app = sample_app(), session = ui.Session.new((80, 24))
