@@ -36,6 +36,13 @@ data Clue { word: Word, target: Word, changes: Size }
 pub fn generate(level: Level, seed: u32) -> Puzzle {
   claim is_fair(result)
 
+  // Neither glossary has a spelling that the screen would mask.
+  claim every entry in result.entries {
+    every rude in coining.unwanted {
+      not entry.origin.word.contains(rude) and not entry.target.contains(rude)
+    }
+  }
+
   var rng = random.stream(seed, level.number())
   loop {
     if try_to_generate(level, edit rng) is some(puzzle) { return puzzle }

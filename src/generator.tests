@@ -1,3 +1,5 @@
+import ./rude_spellings { has_rude_spelling, replaced_puzzles }
+
 // Plays the events as the brief words it, on the whole vocabulary at once. It gives each meaning's
 // last spelling.
 fn play(puzzle: Puzzle, events: [Event]) -> Map<Text, Word> {
@@ -41,7 +43,7 @@ fn expect_size_and_history(level: Level, puzzle: Puzzle) {
 
   spellings = puzzle.entries.flat_map(entry => [entry.origin.word, entry.target])
   expect Set.of(spellings).size == spellings.size
-  expect spellings.all(word => is_presentable(word))
+  expect spellings.all(word => is_presentable(word) and not has_rude_spelling(word))
 }
 
 fn expect_deal_explains_at_most_half(puzzle: Puzzle) {
@@ -110,6 +112,12 @@ test "the first puzzles of every level keep every rule, and so does the last" {
 
   numbers = List.filled_by(count, at => u32(at)) + [u32.max_value()]
   expect_every_rule(level, each(numbers))
+}
+
+test "a puzzle that replaces a rude one keeps every rule" {
+  set_time_limit(120s)
+  (level, number) = each(replaced_puzzles)
+  expect_every_rule(level, number)
 }
 
 test "any puzzle keeps every rule" (level: Level, number: u32) {

@@ -4,9 +4,13 @@ import codec
 import sha256
 import ./generator { Level, generate }
 import ./history { Event }
+import ./rude_spellings { has_rude_spelling, replaced_puzzles }
 import ./words { spelling }
 
 const recorded_puzzles: [u8] = embed "golden/puzzle_42.txt"
+
+// What the first version made for each of `replaced_puzzles`, which are the one exception.
+const withdrawn_puzzles: [u8] = embed "golden/withdrawn.txt"
 
 fn names(events: [Event]) -> Text {
   events
@@ -31,11 +35,20 @@ fn transcript(level: Level, number: u32) -> Text {
   text
 }
 
+// A withdrawn puzzle stands in for its replacement, so that the first version's fingerprints still
+// vouch for all of the others.
+fn first_transcript(level: Level, number: u32) -> Text {
+  at = replaced_puzzles.find((level, number)) else return transcript(level, number)
+  record = withdrawn_puzzles.utf8_lossy()
+  withdrawn = record.split_text("\n\n").get(at) else panic("each one is recorded")
+  "{withdrawn.trim_end()}\n"
+}
+
 // Covers the first `count` numbers, the largest that's chosen at random, and the largest of all.
 fn fingerprint(level: Level, count: u32) -> Text {
   var hash = sha256.Sha256.new()
-  for number in 0..count { hash.add(transcript(level, number)) }
-  for number in [99_999, u32.max_value()] { hash.add(transcript(level, number)) }
+  for number in 0..count { hash.add(first_transcript(level, number)) }
+  for number in [99_999, u32.max_value()] { hash.add(first_transcript(level, number)) }
   codec.hex(hash.digest()[..8])
 }
 
@@ -57,4 +70,11 @@ test "over a thousand numbers give the puzzles that they first gave" {
     (Level.city, u32(20), "4486ed38e6a1400a"),
   )
   expect fingerprint(level, count) == recorded
+}
+
+test "a puzzle was withdrawn only for a rude glossary, and its number now gives one that isn't" {
+  set_time_limit(120s)
+  (level, number) = each(replaced_puzzles)
+  expect has_rude_spelling(first_transcript(level, number))
+  expect not has_rude_spelling(transcript(level, number))
 }

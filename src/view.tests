@@ -6,6 +6,7 @@ import ./generator { Level }
 import ./history { Event, Origin }
 import ./printing { dotted, printed }
 import ./puzzle { Puzzle }
+import ./rude_spellings { rude_spellings }
 import ./samples { clip, ending, lisp, origins, sample_puzzle, tram }
 import ./words
 
@@ -180,7 +181,7 @@ fn expect_nothing_rude(puzzle: Puzzle) {
   for _ in puzzle.entries {
     for _ in 0..=puzzle.dealt.size {
       screen = render(edit session, edit app).text().replace("·", "")
-      for rude in coining.unwanted { expect not screen.contains(rude) }
+      for rude in rude_spellings { expect not screen.contains(rude) }
       session.send_keys("j")
     }
 
@@ -190,7 +191,7 @@ fn expect_nothing_rude(puzzle: Puzzle) {
 
 test "no part of the screen shows any rude spelling, alone or inside a word" {
   set_time_limit(120s)
-  rude = each(coining.unwanted)
+  rude = each(rude_spellings)
   word = each("{rude}", "{rude}a", "sa{rude}", "{rude}{rude}ri").into_bytes()
   words_in_play: List<Origin> = [
     origins[0],
