@@ -4,9 +4,6 @@
 - The brief doesn't say what the player knows about a late word. Here she's told which words are
   late, and how each was spelled when it joined. She only has to find when that was.
 - The brief doesn't ask for saved progress, so nothing is saved.
-- May the list of rude spellings grow? It lacks some, such as the slur in the glossary of level 4,
-  puzzle 83. Adding one would replace the puzzles that have it, and some others, against rule 7.
-  Masking it would hide letters of a glossary. So the list stays as it is.
 - Should a rude spelling be masked inside a harmless word? Here it is, so about one puzzle in 25
   opens with a blank. Masking only whole words would make that one in 300, but would show a slur
   that has an ending.
@@ -23,7 +20,10 @@
 4. However I move them, no card or late word is ever lost or doubled.
 5. No puzzle is already solved when I get it, and the order of its cards matters.
 6. A card does just what its text says, and never wears a word down to nothing.
-7. A level and a puzzle number that I pass on give my friend the same puzzle, in any version.
+7. A level and a puzzle number that I pass on give my friend the same puzzle, in any version. The one
+   exception is a number whose first glossaries had one of the eleven spellings that were added to
+   the rude list. It gives another puzzle, always the same one, of its level's size and as fair.
+8. No glossary has a listed rude spelling or a blank, and the screen never shows a listed spelling.
 
 ## Other rules
 - A syllable has one vowel, and starts at the consonant just before it. Two vowels in a row are two

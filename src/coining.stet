@@ -30,15 +30,29 @@ pub fn coin_word(edit rng: Rng) -> Word {
   }
 }
 
-// Random syllables now and then spell a slur or an obscenity.
-pub const unwanted = [
+// The first version's rude spellings. Every puzzle's number depends on them, so leave them be.
+const first_unwanted = [
   "anal", "anus", "dik", "kike", "kok", "kum", "kunt", "nazi", "paki", "pedo", "penis", "pis",
   "porn", "puta", "puto", "rape", "semen", "tard", "tit", "turd",
 ]
 
+const added_unwanted = [
+  "darki", "dildo", "lesbo", "lezo", "mulato", "sambo", "slut", "sodom", "spaz", "spik", "vulva",
+]
+
+// Random syllables now and then spell a slur or an obscenity.
+pub const unwanted = first_unwanted[..] + added_unwanted
+
 // A word in a glossary should be easy to say, and shouldn't be rude.
 pub fn is_presentable(word: [u8]) -> Bool {
-  word.size >= 3 and is_sayable(word) and not unwanted.any(part => word.contains(part))
+  is_worth_trying(word) and not unwanted.any(part => word.contains(part))
+}
+
+// The search for a puzzle has to try just the words that it always did. Passing over one more would
+// change its later draws, and so puzzles that never had that word. A finished puzzle is thrown away
+// instead, if any of its words isn't presentable.
+pub fn is_worth_trying(word: [u8]) -> Bool {
+  word.size >= 3 and is_sayable(word) and not first_unwanted.any(part => word.contains(part))
 }
 
 // It has no doubled letter and no three consonants in a row, and two at its end begin with l, n, r

@@ -57,4 +57,6 @@ test "no spelling may appear twice, in one glossary or across the two" {
   expect is_fair_with(each("kalia", "sali"))
 }
 
-test "neither glossary may have a rude word" { expect not is_fair_with(each("kumi", "puti")) }
+test "neither glossary may have a rude word" {
+  expect not is_fair_with(each("kumi", "puti", "darki", "sambi"))
+}

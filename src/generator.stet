@@ -1,7 +1,7 @@
 // Makes puzzles. It draws cards in their real order, and then looks for words that tell that order
 // apart from the others.
 import random { Rng }
-import ./coining { coin_word, is_presentable }
+import ./coining { coin_word, is_worth_trying }
 import ./deck { HandSize }
 import ./fairness { is_fair, max_changes_per_word }
 import ./fashions { Fashion }
@@ -118,7 +118,7 @@ fn Search.candidates(self, missed: Size, edit rng: Rng) -> List<Clue> {
   for _ in 0..candidates_per_word {
     clue = follow(coin_word(edit rng), @fashions[missed..])
     is_fresh =
-      [clue.word, clue.target].all(word => is_presentable(word) and not @spellings.has(word))
+      [clue.word, clue.target].all(word => is_worth_trying(word) and not @spellings.has(word))
     if is_fresh and clue.target != clue.word and clue.changes <= max_changes_per_word {
       clues.push(clue)
     }

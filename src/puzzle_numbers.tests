@@ -9,8 +9,9 @@ import ./words { spelling }
 
 const recorded_puzzles: [u8] = embed "golden/puzzle_42.txt"
 
-// What the first version made for each of `replaced_puzzles`, which are the one exception.
+// The one exception is `replaced_puzzles`. These hold what each first gave, and what it gives now.
 const withdrawn_puzzles: [u8] = embed "golden/withdrawn.txt"
+const replacements: [u8] = embed "golden/replacements.txt"
 
 fn names(events: [Event]) -> Text {
   events
@@ -77,4 +78,10 @@ test "a puzzle was withdrawn only for a rude glossary, and its number now gives 
   (level, number) = each(replaced_puzzles)
   expect has_rude_spelling(first_transcript(level, number))
   expect not has_rude_spelling(transcript(level, number))
+}
+
+test "a withdrawn puzzle always has the same replacement" {
+  set_time_limit(120s)
+  transcripts = replaced_puzzles.map(((level, number)) => transcript(level, number))
+  expect transcripts.join("\n") == replacements.utf8_lossy()
 }
