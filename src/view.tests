@@ -28,11 +28,15 @@ fn render(edit session: ui.Session, edit app: App) -> tui.Frame {
 }
 
 // Returns the text on the screen after these keys are typed.
-fn screen_of(edit app: App, keys: Str, size: (Int, Int) = (80, 24)) -> Text {
-  var session = ui.Session.new(size)
+fn type_keys(edit session: ui.Session, edit app: App, keys: Str) -> Text {
   _ = render(edit session, edit app)
   session.send_keys(keys)
   render(edit session, edit app).text()
+}
+
+fn screen_of(edit app: App, keys: Str, size: (Int, Int) = (80, 24)) -> Text {
+  var session = ui.Session.new(size)
+  type_keys(edit session, edit app, keys)
 }
 
 fn screen_after(keys: Str, size: (Int, Int) = (80, 24)) -> Text {
@@ -294,6 +298,40 @@ test "the last level and the last puzzle number are followed by another puzzle" 
 
 test "backing out of the levels keeps her work" {
   expect screen_after("j jn{down}{escape}") == screen_after("j j")
+}
+
+test "a level that's too tall is refused, and can be started once the window has grown" {
+  var app = App.new(:docks, 82), session = ui.Session.new((80, 20))
+  dealt = copy app.game.puzzle.dealt
+  board_before = type_keys(edit session, edit app, "j j ")
+  for keys in ["n{down}", "\r", " "] {
+    screen = type_keys(edit session, edit app, keys)
+    expect screen.contains("New puzzle") and screen.contains("Level 5 needs a window of 80 by 22.")
+  }
+
+  expect type_keys(edit session, edit app, escape) == board_before
+  expect app.seed == 82 and app.game.step == 2
+  expect app.game.timeline == [dealt[1], dealt[0]] + dealt[2..]
+
+  expect type_keys(edit session, edit app, "n{down}").contains("needs a window")
+  session.resize((80, 22))
+  grown = type_keys(edit session, edit app, "")
+  expect grown.contains("New puzzle") and not grown.contains("needs a window")
+  expect type_keys(edit session, edit app, "\r").contains("Level 5: Theater Row, puzzle 83")
+}
+
+test "in the shortest window, a refusal keeps the whole list in sight and uses up no number" {
+  var app = App.new(:lane, 42), session = ui.Session.new((80, 15))
+  screen = type_keys(edit session, edit app, "n{down}")
+  expect screen.contains("Level 2 needs a window of 80 by 17.")
+  expect_whole_list(screen)
+  expect type_keys(edit session, edit app, "\r") == screen
+  expect type_keys(edit session, edit app, "{up}\r").contains("Level 1: Lantern Lane, puzzle 43")
+}
+
+fn expect_whole_list(screen: Str) {
+  for level in Level.all { expect screen.contains("{level.number()}  {level.title}") }
+  expect screen.contains("↑↓ choose  Enter start  Esc back to this puzzle")
 }
 
 test "q quits from every screen" {
