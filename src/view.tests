@@ -334,6 +334,63 @@ fn expect_whole_list(screen: Str) {
   expect screen.contains("↑↓ choose  Enter start  Esc back to this puzzle")
 }
 
+// The rows that levels 1 to 7 need, as README.md gives them.
+const level_rows = [15, 17, 18, 20, 22, 23, 24]
+
+fn keys_to_highlight(level: Level) -> Text { "n" + up.repeat(6) + down.repeat(Int(level)) }
+
+// The screen and the state after she has chosen a level in a window of this many rows.
+fn expect_started_if_it_fits(level: Level, rows: Int, before: App, after: App, screen: Str) {
+  needed = level_rows[Int(level)]
+  if rows >= needed {
+    expect after.level == level and after.seed == before.seed + 1 and after.dialog is none
+    expect_shows(screen, Player { puzzle: after.game.puzzle, rows: after.game.puzzle.dealt })
+  } else {
+    expect after == before
+    expect screen.contains("Level {level.number()} needs a window of 80 by {needed}.")
+    expect_whole_list(screen)
+  }
+}
+
+test "in any window, a level that fits is started, and any other leaves her play as it was" {
+  set_time_limit(120s)
+  (level, rows) = (each(Level.all), each(14..=25))
+  var app = sample_app(), session = ui.Session.new((80, rows))
+  play_so_far = each("", "tlj j", winning_keys)
+  list = type_keys(edit session, edit app, play_so_far + keys_to_highlight(level))
+  before = copy app
+  screen = type_keys(edit session, edit app, each("\r", " "))
+  expect_started_if_it_fits(level, rows, before, app, screen)
+  expect list.contains("needs a window") == (rows < level_rows[Int(level)])
+}
+
+test "a level is judged by the window as it is at the key, even if that hasn't been drawn yet" {
+  set_time_limit(120s)
+  level = each(Level.all)
+  var app = sample_app(), session = ui.Session.new((80, each(14, 40)))
+  _ = type_keys(edit session, edit app, keys_to_highlight(level))
+  before = copy app
+  rows = level_rows[Int(level)] - each(0, 1)
+  session.resize((each(80, 81), rows))
+  session.send_keys("\r")
+  screen = render(edit session, edit app).text()
+  expect_started_if_it_fits(level, rows, before, app, screen)
+}
+
+test "whatever she presses between resizes, no key takes away a board that she could see" {
+  set_time_limit(120s)
+  var app = sample_app(), session = ui.Session.new((80, 14)), rng = random.new(each(0..5))
+  keys = Press.all.map(press => press.bytes) + ["n", "n", "n", "?", escape]
+  for _ in 0..10 {
+    session.resize((80, 14 + rng.below(11)))
+    was_too_small = type_keys(edit session, edit app, "").contains("Please make the window")
+    for _ in 0..30 {
+      screen = type_keys(edit session, edit app, keys[rng.below(keys.size)])
+      expect screen.contains("Please make the window") == was_too_small
+    }
+  }
+}
+
 test "q quits from every screen" {
   var app = sample_app(), session = ui.Session.new(each((80, 24), (20, 5)))
   session.send_keys(each("q", "?q", "nq", "j q"))
