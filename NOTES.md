@@ -9,8 +9,6 @@
   that has an ending.
 - Should a tip aim at the nearest winning order? Here it puts the first row right that departs from
   the real history, even if another move would win at once.
-- Should a level that's too tall for the window be refused? Here it replaces the puzzle in play, and
-  she has to enlarge the window or quit.
 
 ## Rules that must always hold
 1. A card changes every word that it fits and that's in the city at the time, and never a word that
@@ -24,6 +22,7 @@
    exception is a number whose first glossaries had one of the eleven spellings that were added to
    the rude list. It gives another puzzle, always the same one, of its level's size and as fair.
 8. No glossary has a listed rude spelling or a blank, and the screen never shows a listed spelling.
+9. Choosing a level never leaves me with a puzzle that my window can't show.
 
 ## Other rules
 - A syllable has one vowel, and starts at the consonant just before it. Two vowels in a row are two
@@ -42,5 +41,7 @@
 - A tip follows the real history, so it may move a row that would have suited another winning order.
 - A new puzzle has the next number, and replaces the one in play. A level is ticked if its puzzle was
   won when she left it.
+- While a level that doesn't fit the window is highlighted, the list says what it needs, and Enter
+  and Space do nothing. A refusal uses up no puzzle number, and leaves her play and ticks alone.
 - In a window that's too small, only q works. In one that fits the board but not the instructions,
   they scroll by ↑ ↓, or k j.

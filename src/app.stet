@@ -1,6 +1,7 @@
 // The state of the interface: which puzzle is in play, and what the player is looking at.
 import ./game { Game }
 import ./generator { Level }
+import ./layout
 
 // `levels` holds the one that's highlighted.
 pub type Dialog = help | levels(Level)
@@ -28,8 +29,20 @@ pub fn App.open_levels(edit self) {
   @dialog = :levels(if @game.is_won() { next } else { @level })
 }
 
-// Leaves this puzzle for the one with the next number, which wraps around.
-pub fn App.start(edit self, level: Level) {
+// Leaves this puzzle for the one with the next number, which wraps around. A level that's too tall
+// for the window is refused.
+pub fn App.start(edit self, level: Level, window_rows: Size) {
+  claim if layout.rows_for_level(level) <= window_rows {
+    @level == level and @seed == (old @seed) +% 1
+  } else {
+    identical(self, old self)
+  }
+
+  // She never gives up her puzzle for one that the window can't show.
+  claim identical(self, old self) or layout.rows_for_game(@game) <= window_rows
+
+  if window_rows < layout.rows_for_level(level) { return }
+
   if @game.is_won() { @solved.add(@level) }
   self = App { ..App.new(level, @seed +% 1), solved: @solved }
 }

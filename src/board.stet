@@ -3,10 +3,9 @@ import extra/tui { Frame, Style }
 import ./app { App }
 import ./effects { Effect }
 import ./game { Game }
+import ./layout { columns }
 import ./printing { dotted, printed }
 import ./puzzle { Entry, Puzzle }
-
-pub const columns = 80
 
 const plain = Style {}
 const muted = Style { dim: true }
@@ -33,11 +32,8 @@ const outcome_at = 54
 const later_at = 66
 const verdict_at = 78
 
-// The rows that the board takes if it has no blank ones.
-pub fn min_rows(game: Game) -> Int { 4 + game.timeline.size + game.puzzle.entries.size }
-
 pub fn draw(edit frame: Frame, app: App) {
-  gap = if frame.rows >= min_rows(app.game) + 3 { 1 } else { 0 }
+  gap = if frame.rows >= layout.board_rows(app.game) + 3 { 1 } else { 0 }
   draw_title(edit frame, app)
   draw_timeline(edit frame, 1 + gap, app)
   draw_story(edit frame, 1 + gap, app.game)

@@ -3,6 +3,7 @@ import extra/term_ui as ui
 import extra/tui { Style }
 import ./app { App }
 import ./generator { Level }
+import ./layout
 
 const story = """
   You have two glossaries of a city's slang, written years apart, and a card for each fashion that swept the city in between. Put the cards in order, so that every word ends up as the later glossary spells it.
@@ -30,7 +31,7 @@ pub fn show(edit app: App, window_rows: Size) {
   match app.dialog {
     none => {}
     some(:help) => help(edit app, window_rows)
-    some(:levels(highlighted)) => levels(edit app, highlighted)
+    some(:levels(highlighted)) => levels(edit app, highlighted, window_rows)
   }
 }
 
@@ -64,8 +65,8 @@ fn instructions() {
   }
 }
 
-fn levels(edit app: App, highlighted: Level) {
-  ui.dialog("levels", "New puzzle", width: :fixed(56), gap: 1, () => {
+fn levels(edit app: App, highlighted: Level, window_rows: Size) {
+  ui.dialog("levels", "New puzzle", width: :fixed(56), () => {
     count = Level.all.size
     var position = ui.list("levels", count, Int(highlighted), height: :fixed(count), at => {
       ui.label(level_line(Level.all[at], app))
@@ -77,11 +78,20 @@ fn levels(edit app: App, highlighted: Level) {
     level = Level.all[position]
     if level != highlighted { app.dialog = :levels(level) }
 
+    ui.label(size_warning(level, window_rows), style: Style { color: :yellow })
     ui.label(" ↑↓ choose  Enter start  Esc back to this puzzle", style: muted)
-    if ui.is_pressed(:enter) or ui.is_pressed(:char(' ')) { app.start(level) }
+    if ui.is_pressed(:enter) or ui.is_pressed(:char(' ')) { app.start(level, window_rows) }
     if ui.is_pressed(:escape) { app.dialog = none }
     if ui.is_pressed(:char('q')) { ui.quit() }
   })
+}
+
+// This is blank if the level fits, and keeps its row so that the list doesn't jump.
+fn size_warning(level: Level, window_rows: Size) -> Text {
+  needed_rows = layout.rows_for_level(level)
+  if window_rows >= needed_rows { return "" }
+
+  " Level {level.number()} needs a window of {layout.columns} by {needed_rows}."
 }
 
 fn level_line(level: Level, app: App) -> Text {

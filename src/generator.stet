@@ -35,6 +35,8 @@ data Clue { word: Word, target: Word, changes: Size }
 // The same level and seed always give the same puzzle.
 pub fn generate(level: Level, seed: u32) -> Puzzle {
   claim is_fair(result)
+  claim result.history.size == level.cards + level.late_words
+  claim result.entries.size == level.old_words + level.late_words
 
   // Neither glossary has a spelling that the screen would mask.
   claim every entry in result.entries {

@@ -6,17 +6,15 @@ import ./board
 import ./dialogs
 import ./game { Game }
 import ./history { Card }
-
-const status_rows = 2
-const keys_rows = 1
+import ./layout { keys_rows, status_rows }
 
 // This runs again after every key, so the state is changed only inside a handler.
 pub fn show(edit app: App) {
   ui.with_size((columns, rows) => {
-    needed_rows = board.min_rows(app.game) + status_rows + keys_rows
-    if columns < board.columns or rows < needed_rows {
+    needed_rows = layout.rows_for_game(app.game)
+    if columns < layout.columns or rows < needed_rows {
       ui.text(
-        "Please make the window at least {board.columns} by {needed_rows}, or press q to quit."
+        "Please make the window at least {layout.columns} by {needed_rows}, or press q to quit."
       )
     } else {
       // The instructions fill most of the screen, and scraps of the board would only clutter them.
@@ -31,8 +29,8 @@ pub fn show(edit app: App) {
 fn play(edit app: App) {
   ui.row(height: :fill, () => {
     ui.spacer()
-    ui.column(width: :fixed(board.columns), () => {
-      ui.canvas(height: :at_most(board.min_rows(app.game) + 3), (edit frame) => {
+    ui.column(width: :fixed(layout.columns), () => {
+      ui.canvas(height: :at_most(layout.board_rows(app.game) + 3), (edit frame) => {
         board.draw(edit frame, app)
       })
 

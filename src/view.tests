@@ -267,7 +267,7 @@ test "in any window that's accepted, a dialog shows its way out, and the arrows 
       session.send_keys(key)
     }
 
-    expect whole.all(line => seen.has(line))
+    expect whole.all(line => line.is_empty() or seen.has(line))
   }
 }
 
