@@ -1,15 +1,5 @@
 # Notes
 
-## Open questions
-- The brief doesn't say what the player knows about a late word. Here she's told which words are
-  late, and how each was spelled when it joined. She only has to find when that was.
-- The brief doesn't ask for saved progress, so nothing is saved.
-- Should a rude spelling be masked inside a harmless word? Here it is, so about one puzzle in 25
-  opens with a blank. Masking only whole words would make that one in 300, but would show a slur
-  that has an ending.
-- Should a tip aim at the nearest winning order? Here it puts the first row right that departs from
-  the real history, even if another move would win at once.
-
 ## Rules that must always hold
 1. A card changes every word that it fits and that's in the city at the time, and never a word that
    joins later.
@@ -25,6 +15,8 @@
 9. Choosing a level never leaves me with a puzzle that my window can't show.
 
 ## Other rules
+- The player is told which words are late, and how each was spelled when it joined. She only has to
+  find when that was.
 - A syllable has one vowel, and starts at the consonant just before it. Two vowels in a row are two
   syllables.
 - A sound change looks at the word as it was, and changes every place that it fits at once.
@@ -33,14 +25,16 @@
   of the words.
 - In the real history, every card leaves a mark on the later glossary, and each word is changed by
   one to four cards. Each late word misses a card that would have changed it.
-- No spelling appears twice in a puzzle's glossaries, and a short list of rude ones is kept out of
-  them. If the cards make one on the way, even inside a longer word, its vowels are printed as `_`.
-  The cards still work on the real letters.
+- No spelling appears twice in a puzzle's glossaries.
+- If the cards make a rude spelling on the way, even inside a longer word, its vowels are printed as
+  `_`. The cards still work on the real letters.
 - A row that's being carried is put down as soon as the order wins. The player may go on exploring,
   and the win lasts only while the order does.
-- A tip follows the real history, so it may move a row that would have suited another winning order.
+- A tip follows the real history, even if another move would win at once. So it may move a row that
+  would have suited another winning order.
 - A new puzzle has the next number, and replaces the one in play. A level is ticked if its puzzle was
   won when she left it.
+- Nothing is saved, so the ticks last only until she quits.
 - While a level that doesn't fit the window is highlighted, the list says what it needs, and Enter
   and Space do nothing. A refusal uses up no puzzle number, and leaves her play and ticks alone.
 - In a window that's too small, only q works. In one that fits the board but not the instructions,
