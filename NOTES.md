@@ -1,9 +1,14 @@
 # Notes
 
+## Open question
+- After I've won a challenge and moved on to an order that doesn't win, should n still highlight the
+  next level? For now it highlights this one, as in practice. The tick and the stars stay either way.
+
 ## Rules that must always hold
 1. A card changes every word that it fits and that's in the city at the time, and never a word that
    joins later.
-2. Any order that gives the later glossary, letter for letter, wins. No other order does.
+2. Any order that gives the later glossary, letter for letter, wins. No other order does. In a
+   challenge, it wins when I run it.
 3. Every puzzle can be won with the cards that I'm dealt.
 4. However I move them, no card or late word is ever lost or doubled.
 5. No puzzle is already solved when I get it, and the order of its cards matters.
@@ -13,6 +18,11 @@
    the rude list. It gives another puzzle, always the same one, of its level's size and as fair.
 8. No glossary has a listed rude spelling or a blank, and the screen never shows a listed spelling.
 9. Choosing a level never leaves me with a puzzle that my window can't show.
+10. Until I win a challenge, nothing on the screen, and nothing that a key does, gives away what an
+    untried order would do, except a tip's move and its marks.
+11. My trials are exactly the different orders that I've run, other than the deal, up to my win. The
+    notebook has each once, with its true count.
+12. Challenges change nothing in practice. It hides nothing, counts no trials and earns no stars.
 
 ## Other rules
 - The player is told which words are late, and how each was spelled when it joined. She only has to
@@ -28,13 +38,19 @@
 - No spelling appears twice in a puzzle's glossaries.
 - If the cards make a rude spelling on the way, even inside a longer word, its vowels are printed as
   `_`. The cards still work on the real letters.
-- A row that's being carried is put down as soon as the order wins. The player may go on exploring,
-  and the win lasts only while the order does.
+- In practice, and once a challenge is won, a row that's being carried is put down as soon as the
+  order wins. The player may go on exploring, and the win is announced, and the next level offered,
+  only while the order wins.
+- In an untried order, "At this step" is `?` even at the earlier glossary, and for a late word that
+  hasn't joined yet.
+- After a challenge is won, t moves and marks a row as in practice, and the result doesn't count it.
+- Opening the notebook and leaving it by Esc doesn't put down a held row.
 - A tip follows the real history, even if another move would win at once. So it may move a row that
   would have suited another winning order.
-- A new puzzle has the next number, and replaces the one in play. A level is ticked if its puzzle was
-  won when she left it.
-- Nothing is saved, so the ticks last only until she quits.
+- A new puzzle has the next number, and replaces the one in play. Practice ticks a level if its
+  puzzle was won when she left it. A won challenge ticks it at once, and for good.
+- The list of levels opens on the kind of play that she's in, so Esc forgets a switch made by c.
+- Nothing is saved, so the ticks and stars last only until she quits.
 - While a level that doesn't fit the window is highlighted, the list says what it needs, and Enter
   and Space do nothing. A refusal uses up no puzzle number, and leaves her play and ticks alone.
 - In a window that's too small, only q works. In one that fits the board but not the instructions,
