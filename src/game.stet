@@ -2,30 +2,57 @@
 import ./effects { Effect }
 import ./history { Event, Origin }
 import ./puzzle { Puzzle, reproduces }
+import ./score { Score }
 
 pub type Direction = earlier | later
+pub type Kind = practice | challenge
 
 // `timeline` is the player's order. She's looking at the city after its first `step` events, and
 // the last of those is the one that she can pick up. `followed` is the position of the word whose
 // whole story is shown. Tips have told her the first `revealed` events of the real history.
+//
+// In a challenge, `notebook` has the orders that she has tried, oldest first, and `score` is set
+// when one of them wins.
 pub type Game {
   pub readonly puzzle: Puzzle,
+  pub readonly kind: Kind,
   pub readonly timeline: List<Event>,
   pub readonly step: Size = 0,
   pub readonly is_holding: Bool = false,
   pub readonly followed: Size = 0,
   pub readonly tips_taken: Size = 0,
   revealed: Size = 0,
+  pub readonly notebook: List<List<Event>>,
+  pub readonly score: Score? = none,
 }
   // No card or late word is ever lost or doubled.
   claim is_permutation(@timeline, @puzzle.history)
   claim @step <= @timeline.size and (@step >= 1 or not @is_holding)
   claim @followed < @puzzle.entries.size and @revealed <= @timeline.size
-  // Nothing that she does changes the puzzle itself.
+  // Nothing that she does changes the puzzle itself, or the kind of play.
   claim every method { @puzzle == old @puzzle }
+  claim every method { @kind == old @kind }
   // With nothing held, only a tip changes the order.
   claim every method except [take_tip] {
     if not old @is_holding { @timeline == old @timeline }
+  }
+  // The notebook starts with the deal, and has whole orders, once each.
+  claim @notebook.size >= 1 and @notebook[0] == @puzzle.dealt
+  claim every order in @notebook { is_permutation(order, @puzzle.history) }
+  claim every at, order in @notebook { not @notebook[..at].has(order) }
+  // She has a score just when she has run a winning order, and that was her last trial.
+  claim every at, order in @notebook {
+    reproduces(order, @puzzle.entries) == (@score is not none and at == @notebook.size - 1)
+  }
+  claim if @score is some(score) { @kind is :challenge and score.trials == @notebook.size - 1 }
+  // Nothing but a run, or the one that a tip begins with, costs a trial or wins a challenge.
+  claim every method except [run, take_tip] { @notebook == old @notebook and @score == old @score }
+  claim every method except [take_tip] { @tips_taken == old @tips_taken }
+  // Nothing is counted in practice, and a challenge's result is fixed at the win.
+  claim every method {
+    if old @kind == :practice or old @score is not none {
+      @notebook == old @notebook and @score == old @score
+    }
   }
 
 // The event at step `from` is now at step `to`, and the others are still in their order.
@@ -61,17 +88,48 @@ spec fn passes_no_win(before: Game, after: Game) -> Bool {
   }
 }
 
-pub fn Game.new(take puzzle: Puzzle) -> Game {
-  claim result.puzzle == old puzzle and result.timeline == result.puzzle.dealt
-  claim not reproduces(result.timeline, result.puzzle.entries)
+// Her order has been run: it's in the notebook, once, and if it's right she has her score.
+spec fn has_run(before: Game, after: Game) -> Bool {
+  is_noted = if before.notebook.has(before.timeline) {
+    after.notebook == before.notebook
+  } else {
+    after.notebook == before.notebook + [before.timeline]
+  }
 
-  Game { timeline: puzzle.dealt, puzzle }
+  is_noted
+    and if reproduces(before.timeline, before.puzzle.entries) {
+      after.score is some(score) and score.tips == before.tips_taken
+    } else {
+      after.score is none
+    }
 }
 
-pub fn Game.is_won(self) -> Bool {
-  claim result == reproduces(@timeline, @puzzle.entries)
+pub fn Game.new(take puzzle: Puzzle, kind: Kind = :practice) -> Game {
+  claim result.puzzle == old puzzle and result.timeline == result.puzzle.dealt
+  claim not reproduces(result.timeline, result.puzzle.entries)
+  claim result.kind == kind and result.trials() == 0 and result.tips_taken == 0
 
-  @puzzle.is_solved_by(@timeline)
+  Game { kind, timeline: puzzle.dealt, notebook: [puzzle.dealt], puzzle }
+}
+
+// Trials are counted in a challenge, until it's won. After that it plays as practice does.
+pub fn Game.counts_trials(self) -> Bool {
+  claim result
+    == (@kind is :challenge and every order in @notebook { not reproduces(order, @puzzle.entries) })
+
+  @kind is :challenge and @score is none
+}
+
+// The deal is free.
+pub fn Game.trials(self) -> Size { @notebook.size - 1 }
+
+// Tells whether the results of her order have to be kept from her.
+pub fn Game.is_untried(self) -> Bool { @counts_trials() and not @notebook.has(@timeline) }
+
+pub fn Game.is_won(self) -> Bool {
+  claim result == (reproduces(@timeline, @puzzle.entries) and not @is_untried())
+
+  not @counts_trials() and @puzzle.is_solved_by(@timeline)
 }
 
 // The event at the current step, or none at the earlier glossary.
@@ -98,7 +156,11 @@ pub fn Game.move(edit self, direction: Direction) {
   }
 
   claim @is_holding
-    == (old @is_holding and not (@step != old @step and reproduces(@timeline, @puzzle.entries)))
+    == if @counts_trials() {
+      old @is_holding
+    } else {
+      old @is_holding and not (@step != old @step and reproduces(@timeline, @puzzle.entries))
+    }
 
   next = if direction is :earlier { @step - 1 } else { @step + 1 }
   first = if @is_holding { 1 } else { 0 }
@@ -108,7 +170,7 @@ pub fn Game.move(edit self, direction: Direction) {
     @timeline.swap(@step - 1, next - 1)
 
     // She lets go at a win, so that one key too many can't spoil it.
-    if @puzzle.is_solved_by(@timeline) { @is_holding = false }
+    if @is_won() { @is_holding = false }
   }
 
   @step = next
@@ -124,14 +186,23 @@ pub fn Game.move_to_end(edit self, direction: Direction) {
     reproduces(@timeline, @puzzle.entries)
   }
 
-  // She lets go at the first win.
-  claim passes_no_win(old self, self)
+  // She lets go at the first win, except where that would give away an order that she hasn't run.
+  claim if @counts_trials() {
+    @is_holding == old @is_holding
+  } else {
+    passes_no_win(old self, self)
+  }
 
   was_holding = @is_holding
   for moves in 0..@timeline.size {
     // Carrying a row several times comes to carrying it once.
     invariant moves_only_what_is_held(old self, self)
-    invariant passes_no_win(old self, self)
+    invariant if @counts_trials() {
+      @is_holding == was_holding
+    } else {
+      passes_no_win(old self, self)
+    }
+
     invariant if @is_holding != was_holding {
       reproduces(@timeline, @puzzle.entries)
     } else if direction is :later {
@@ -151,12 +222,37 @@ pub fn Game.follow_another(edit self, distance: Int) {
   @followed = (@followed + distance).floor_mod(@puzzle.entries.size)
 }
 
+// Puts down what she's holding, and tries her order.
+pub fn Game.run(edit self) {
+  claim if (old self).counts_trials() {
+    has_run(old self, self) and not @is_holding
+  } else {
+    identical(self, old self)
+  }
+
+  claim @timeline == old @timeline and @step == old @step and @followed == old @followed
+
+  // She always gets to see the results, and a right order always wins.
+  claim not @is_untried() and @is_won() == reproduces(@timeline, @puzzle.entries)
+
+  if not @counts_trials() { return }
+
+  @is_holding = false
+  if @notebook.has(@timeline) { return }
+
+  if @puzzle.is_solved_by(@timeline) { @score = Score { trials: @trials() + 1, tips: @tips_taken } }
+  @notebook.push(@timeline)
+}
+
 // Finds the first place where her timeline departs from the real history, and moves the real event
-// there. Once she has won, there's nothing to tell.
+// there. If her order wins, there's nothing to tell. So a tip shows whether it does, and in a
+// challenge she has to run it first.
 pub fn Game.take_tip(edit self) {
+  spec was_right = reproduces(old @timeline, old @puzzle.entries)
+
   // A tip never spoils a win. Before one, it puts one more event right, and keeps those before it.
-  claim if (old self).is_won() { @timeline == old @timeline }
-  claim if not (old self).is_won() {
+  claim if was_right { @timeline == old @timeline }
+  claim if not was_right {
     every right in 0..@timeline.size {
       if (old @timeline)[..right] == @puzzle.history[..right] {
         @timeline[..right + 1] == @puzzle.history[..right + 1]
@@ -165,10 +261,15 @@ pub fn Game.take_tip(edit self) {
   }
 
   // It moves just the event that she ends up looking at.
-  claim if not (old self).is_won() {
+  claim if not was_right {
     any from in 1..=@timeline.size { is_carried(old @timeline, from, @timeline, @step) }
   }
 
+  // It runs the order that she had, and not the one that it makes. It's counted if it moves a row.
+  claim if (old self).counts_trials() { has_run(old self, self) }
+  claim @tips_taken == old @tips_taken + if was_right { 0 } else { 1 }
+
+  @run()
   if @is_won() { return }
 
   real = @puzzle.history

@@ -1,10 +1,10 @@
 import ./generator
 import ./samples { clip, ending, lisp, sample_puzzle, tram }
 
-// In `keys`, u and d move earlier and later, U and D go to an end, t takes a tip, and a dot picks
-// up or puts down.
-fn after(keys: Str) -> Game {
-  var game = Game.new(sample_puzzle())
+// In `keys`, u and d move earlier and later, U and D go to an end, t takes a tip, r runs the
+// order, and a dot picks up or puts down.
+fn after(keys: Str, kind: Kind = :practice) -> Game {
+  var game = Game.new(sample_puzzle(), kind)
   for key in keys.chars {
     match key {
       'u' => game.move(:earlier)
@@ -12,6 +12,7 @@ fn after(keys: Str) -> Game {
       'U' => game.move_to_end(:earlier)
       'D' => game.move_to_end(:later)
       't' => game.take_tip()
+      'r' => game.run()
       else => game.pick_up_or_put_down()
     }
   }
@@ -63,6 +64,45 @@ test "a tip moves the next real event into place, and vouches for those before i
 test "a tip leaves a winning order alone, even if it isn't the real one" {
   game = after("ddd.uu.d.ddt")
   expect game.timeline == [lisp, clip, tram, ending] and game.tips_taken == 0
+}
+
+test "a run costs a trial only if its order is new" {
+  expect after(each("", "r", "d.dur"), :challenge).trials() == 0
+  expect after("d.d", :challenge).is_untried() and not after("d.du", :challenge).is_untried()
+
+  game = after(each("d.dr", "d.drr", "d.dr.ur.dr"), :challenge)
+  expect game.notebook == [[ending, clip, lisp, tram], [clip, ending, lisp, tram]]
+  expect game.step == 2 and not game.is_holding and not game.is_untried()
+}
+
+test "in a challenge, a right order is carried on, and wins only when it's run" {
+  right = after("d.D", :challenge)
+  expect right.timeline == right.puzzle.history and right.is_holding and not right.is_won()
+  expect after("d.dd.d.U", :challenge).timeline == [tram, clip, lisp, ending]
+
+  won = after("d.Dr", :challenge)
+  expect won.is_won() and won.score == Score { trials: 1, tips: 0 }
+}
+
+test "a tip runs the order that she had, and not the one that it makes" {
+  expect after("d.Dt", :challenge) == after("d.Dr", :challenge)
+
+  game = after("ttt", :challenge)
+  expect game.timeline == game.puzzle.history and game.is_untried() and game.trials() == 2
+  expect after(each("tttr", "tttt"), :challenge).score == Score { trials: 3, tips: 3 }
+}
+
+test "a won challenge plays as practice does, and keeps its result" {
+  keys = each(".u", ".ur", ".UD", ".Ut", ".Uttt", ".t")
+  (game, practice) = (after("d.Dr{keys}", :challenge), after("d.D{keys}"))
+  expect game.timeline == practice.timeline and game.is_holding == practice.is_holding
+  expect game.is_won() == practice.is_won() and not game.is_untried()
+  expect game.trials() == 1 and game.score == Score { trials: 1, tips: 0 }
+}
+
+test "a run does nothing in practice" {
+  keys = each("", "d.d", "d.D")
+  expect after("{keys}r") == after(keys)
 }
 
 type Action = move(Direction) | move_to_end(Direction) | grab | tip
