@@ -1,4 +1,3 @@
-// A Session runs the view with no terminal.
 import random
 import ./coining
 import ./deck
@@ -8,11 +7,11 @@ import ./printing { dotted, printed }
 import ./puzzle { Puzzle }
 import ./rude_spellings { rude_spellings }
 import ./samples { clip, ending, lisp, origins, sample_puzzle, tram }
+import ./screens {
+  dialog_lines, down, escape, expect_whole_list, has_line, level_rows, render, screen_of, type_keys,
+  up,
+}
 import ./words
-
-const up = "\x1b[A"
-const escape = "\x1b"
-const down = "\x1b[B"
 
 // From the deal, these carry the first card to the end, which wins the sample.
 const winning_keys = "j jjj"
@@ -23,30 +22,9 @@ fn sample_app() -> App {
   app
 }
 
-fn render(edit session: ui.Session, edit app: App) -> tui.Frame {
-  session.render((edit provider) => with ui.View = edit provider { show(edit app) })
-}
-
-// Returns the text on the screen after these keys are typed.
-fn type_keys(edit session: ui.Session, edit app: App, keys: Str) -> Text {
-  _ = render(edit session, edit app)
-  session.send_keys(keys)
-  render(edit session, edit app).text()
-}
-
-fn screen_of(edit app: App, keys: Str, size: (Int, Int) = (80, 24)) -> Text {
-  var session = ui.Session.new(size)
-  type_keys(edit session, edit app, keys)
-}
-
 fn screen_after(keys: Str, size: (Int, Int) = (80, 24)) -> Text {
   var app = sample_app()
   screen_of(edit app, keys, size)
-}
-
-// Tells whether a line of the screen has just these words, however they're spaced.
-fn has_line(screen: Str, line: Str) -> Bool {
-  screen.lines().any(shown => shown.words().list().join(" ") == line)
 }
 
 test "the first screen has the cards and both glossaries" {
@@ -241,19 +219,6 @@ test "the instructions offer to scroll just when their end is out of sight" {
   expect screen.contains("scroll for more") == not screen.contains("choose a new puzzle")
 }
 
-// The words inside the dialog's box, without its border or a scroll bar.
-fn dialog_lines(screen: Str) -> List<Text> {
-  rows = screen.lines().map(line => line.char_list())
-  top = rows.find_where(row => row.has('╭')) else panic("no dialog")
-  bottom = rows.find_where(row => row.has('╰')) else panic("the dialog has no end")
-  left = rows[top].find('╭') else panic("it was just found")
-  right = rows[top].find('╮') else panic("the dialog is too wide")
-  rows[top + 1..bottom].map(row => {
-    text = row[left + 1..right].filter(cell => cell is not '│' | '┃').map(cell => "{cell}").join("")
-    text.words().list().join(" ")
-  })
-}
-
 test "in any window that's accepted, a dialog shows its way out, and the arrows reach all of it" {
   (opener, way_out) = each(("?", "Press Space to play, or q to quit"), ("n", "Esc back"))
   var app = sample_app(), session = ui.Session.new((each(80, 81, 132), each(14..=26)))
@@ -328,14 +293,6 @@ test "in the shortest window, a refusal keeps the whole list in sight and uses u
   expect type_keys(edit session, edit app, "\r") == screen
   expect type_keys(edit session, edit app, "{up}\r").contains("Level 1: Lantern Lane, puzzle 43")
 }
-
-fn expect_whole_list(screen: Str) {
-  for level in Level.all { expect screen.contains("{level.number()}  {level.title}") }
-  expect screen.contains("↑↓ choose  Enter start  Esc back to this puzzle")
-}
-
-// The rows that levels 1 to 7 need, as README.md gives them.
-const level_rows = [15, 17, 18, 20, 22, 23, 24]
 
 fn keys_to_highlight(level: Level) -> Text { "n" + up.repeat(6) + down.repeat(Int(level)) }
 

@@ -1,0 +1,52 @@
+// Types keys and reads the screen, for the tests. A Session runs the view with no terminal.
+import extra/term_ui as ui
+import extra/tui
+import ./app { App }
+import ./generator { Level }
+import ./view
+
+pub const up = "\x1b[A"
+pub const escape = "\x1b"
+pub const down = "\x1b[B"
+
+pub fn render(edit session: ui.Session, edit app: App) -> tui.Frame {
+  session.render((edit provider) => with ui.View = edit provider { view.show(edit app) })
+}
+
+// Returns the text on the screen after these keys are typed.
+pub fn type_keys(edit session: ui.Session, edit app: App, keys: Str) -> Text {
+  _ = render(edit session, edit app)
+  session.send_keys(keys)
+  render(edit session, edit app).text()
+}
+
+pub fn screen_of(edit app: App, keys: Str, size: (Int, Int) = (80, 24)) -> Text {
+  var session = ui.Session.new(size)
+  type_keys(edit session, edit app, keys)
+}
+
+// Tells whether a line of the screen has just these words, however they're spaced.
+pub fn has_line(screen: Str, line: Str) -> Bool {
+  screen.lines().any(shown => shown.words().list().join(" ") == line)
+}
+
+// The words inside the dialog's box, without its border or a scroll bar.
+pub fn dialog_lines(screen: Str) -> List<Text> {
+  rows = screen.lines().map(line => line.char_list())
+  top = rows.find_where(row => row.has('╭')) else panic("no dialog")
+  bottom = rows.find_where(row => row.has('╰')) else panic("the dialog has no end")
+  left = rows[top].find('╭') else panic("it was just found")
+  right = rows[top].find('╮') else panic("the dialog is too wide")
+  rows[top + 1..bottom].map(row => {
+    text = row[left + 1..right].filter(cell => cell is not '│' | '┃').map(cell => "{cell}").join("")
+    text.words().list().join(" ")
+  })
+}
+
+pub fn expect_whole_list(screen: Str) {
+  for level in Level.all { expect screen.contains("{level.number()}  {level.title}") }
+  expect screen.contains("↑↓ choose  Enter start  Esc back to this puzzle")
+}
+
+// The rows that levels 1 to 7 need, as README.md gives them.
+pub const level_rows = [15, 17, 18, 20, 22, 23, 24]
