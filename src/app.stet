@@ -1,5 +1,5 @@
 // The state of the interface: which puzzle is in play, and what the player is looking at.
-import ./game { Game }
+import ./game { Game, Kind }
 import ./generator { Level }
 import ./layout
 
@@ -15,8 +15,8 @@ pub type App {
   solved: Set<Level> = Set(),
 }
 
-pub fn App.new(level: Level, seed: u32) -> App {
-  App { level, seed, game: Game.new(generator.generate(level, seed)) }
+pub fn App.new(level: Level, seed: u32, kind: Kind = :practice) -> App {
+  App { level, seed, game: Game.new(generator.generate(level, seed), kind) }
 }
 
 pub fn App.has_solved(self, level: Level) -> Bool {

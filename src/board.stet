@@ -87,7 +87,8 @@ fn draw_timeline(edit frame: Frame, top: Int, app: App) {
   }
 }
 
-// The followed word goes down beside the timeline, split into syllables wherever it changes.
+// The followed word goes down beside the timeline, split into syllables wherever it changes. In an
+// untried order, even where it stays the same is hidden.
 fn draw_story(edit frame: Frame, top: Int, game: Game) {
   origin = game.puzzle.entries[game.followed].origin
   frame.put(
@@ -96,11 +97,13 @@ fn draw_story(edit frame: Frame, top: Int, game: Game) {
     "Following '{origin.meaning}'".pad_end(verdict_at + 1 - story_at),
     heading,
   )
+  is_untried = game.is_untried()
   for step in 0..=game.timeline.size {
     (text, style) = match effects.effect_at(step, game.timeline, origin) {
       :absent => ("", plain)
       :joined(word) => (dotted(word), late_style)
       :unchanged(word) if step == 0 => (dotted(word), plain)
+      _ if is_untried => ("", plain)
       :unchanged(_) => ("│", muted)
       :changed(change) => (dotted(change.after), changed_style)
     }
@@ -133,9 +136,18 @@ fn draw_entry(edit frame: Frame, row: Int, entry: Entry, game: Game) {
     frame.put(earlier_at, row, printed(origin.word), plain)
   }
 
-  draw_effect(edit frame, row, game.effect_on(origin), game.puzzle)
+  frame.put(later_at, row, printed(entry.target), Style { bold: true })
+  if game.is_untried() {
+    for column in [now_at, outcome_at, verdict_at] { frame.put(column, row, "?", muted) }
+  } else {
+    draw_results(edit frame, row, entry, game)
+  }
+}
 
-  outcome = origin.after(game.timeline) else panic("every late word has its arrival")
+fn draw_results(edit frame: Frame, row: Int, entry: Entry, game: Game) {
+  draw_effect(edit frame, row, game.effect_on(entry.origin), game.puzzle)
+
+  outcome = entry.origin.after(game.timeline) else panic("every late word has its arrival")
   (verdict, style) = if entry.is_explained_by(game.timeline) {
     ("✓", right_style)
   } else {
@@ -143,7 +155,6 @@ fn draw_entry(edit frame: Frame, row: Int, entry: Entry, game: Game) {
   }
 
   frame.put(outcome_at, row, printed(outcome), style)
-  frame.put(later_at, row, printed(entry.target), Style { bold: true })
   frame.put(verdict_at, row, verdict, style)
 }
 

@@ -16,6 +16,7 @@ type LevelNumber = Int where 1 <= it <= Level.all.size
 data Options is cli.Cli {
   level: LevelNumber = 1,  // start at level N
   puzzle: u32?,            // play puzzle number N, and not a random one
+  challenge: Bool,         // start a challenge, where every look at the result is counted
 }
 
 // A random puzzle's number is short enough to pass on to a friend.
@@ -42,7 +43,11 @@ fn run_on_screen(edit app: App) -> ui.Ending {
 fn main() -> u8 {
   options = cli.read<Options>("slang") catch e { return cli.report(e) }
   seed = options.puzzle else u32(Random.below(random_puzzles))
-  var app = App.new(Level.all[options.level - 1], seed)
+  var app = App.new(
+    Level.all[options.level - 1],
+    seed,
+    if options.challenge { :challenge } else { :practice },
+  )
   app.dialog = :help
   ending = run_on_screen(edit app) catch e {
     return io.report(1, "slang: can't use the terminal: {e}")

@@ -46,6 +46,15 @@ test "the options choose the puzzle" {
   expect Stdout.out.contains("surapon") and Stdout.out.contains("tamokus")
 }
 
+test "play is practice, unless an option asks for a challenge" {
+  run_as_written()
+  is_challenge = each(false, true)
+  if is_challenge { Env.arguments = ["--challenge"] }
+  Stdin.after(1s, " ")
+  Stdin.after(2s, "q")
+  expect main() == 0 and Stdout.out.contains("Trials: 0") == is_challenge
+}
+
 test "a level that doesn't exist is refused" {
   Env.arguments = ["--level", each("0", "8")]
   expect main() == 2 and Log.lines.any(line => line.contains("--level must be 1 to 7"))

@@ -48,6 +48,7 @@ fn play(edit app: App) {
   if is_either_pressed(:left, :char('h')) { app.game.follow_another(-1) }
   if is_either_pressed(:right, :char('l')) { app.game.follow_another(1) }
   if is_either_pressed(:char(' '), :enter) { app.game.pick_up_or_put_down() }
+  if ui.is_pressed(:char('r')) { app.game.run() }
   if ui.is_pressed(:char('t')) { app.game.take_tip() }
   if ui.is_pressed(:char('n')) { app.open_levels() }
   if ui.is_pressed(:char('?')) { app.dialog = :help }
@@ -56,23 +57,38 @@ fn play(edit app: App) {
 fn is_either_pressed(key: Key, other: Key) -> Bool { ui.is_pressed(key) or ui.is_pressed(other) }
 
 fn status(game: Game) {
-  ui.label(step_summary(game), style: Style { color: :yellow })
-  if game.is_won() {
-    help = if game.tips_taken == 0 {
-      "unaided"
-    } else {
-      "with {game.tips_taken.with_noun("tip", "tips")}"
+  summary = if game.is_untried() {
+    "Not tried yet. Press r to run this order."
+  } else {
+    step_summary(game)
+  }
+
+  ui.label(summary, style: Style { color: :yellow })
+  ui.row(() => {
+    if game.is_won() {
+      ui.label("{announcement(game)} Press n for more.", style: Style { color: :green, bold: true })
+    } else if not game.is_untried() {
+      matching = game.puzzle.count_explained(game.timeline)
+      ui.label("Words that match the later glossary: {matching} of {game.puzzle.entries.size}")
     }
 
-    ui.label("Solved {help}! That's how the slang got that way. Press n for more.", style: Style {
-      color: :green,
-      bold: true,
-    })
+    if game.kind is :challenge {
+      ui.label("Trials: {game.trials()}", align: :right, width: :fill)
+    }
+  })
+}
+
+fn announcement(game: Game) -> Text {
+  if game.score is some(score) {
+    help = if score.tips == 0 { "" } else { " {with_tips(score.tips)}" }
+    "Solved in {score.trials.with_noun("trial", "trials")}{help}! {"★".repeat(score.stars())}"
   } else {
-    matching = game.puzzle.count_explained(game.timeline)
-    ui.label("Words that match the later glossary: {matching} of {game.puzzle.entries.size}")
+    help = if game.tips_taken == 0 { "unaided" } else { with_tips(game.tips_taken) }
+    "Solved {help}! That's how the slang got that way."
   }
 }
+
+fn with_tips(count: Size) -> Text { "with {count.with_noun("tip", "tips")}" }
 
 fn step_summary(game: Game) -> Text {
   match game.current_event() {
@@ -100,15 +116,16 @@ fn card_summary(card: Card, game: Game) -> Text {
 }
 
 fn key_line(game: Game) {
-  keys = [
+  var keys: List<(Str, Str)> = [
     ("↑↓", if game.is_holding { "move" } else { "step" }),
     ("Space", if game.is_holding { "put down" } else { "pick up" }),
-    ("←→", "follow word"),
-    ("t", "tip"),
-    ("n", "new"),
-    ("?", "help"),
-    ("q", "quit"),
   ]
+  match game.kind {
+    :practice => keys.push(("←→", "follow word"))
+    :challenge => keys.extend([("←→", "word"), ("r", "run")])
+  }
+
+  keys.extend([("t", "tip"), ("n", "new"), ("?", "help"), ("q", "quit")])
   runs = keys.flat_map(((key, action)) => [
     tui.Run { text: key, style: Style { bold: true } },
     tui.Run { text: " {action}  ", style: Style { dim: true } },

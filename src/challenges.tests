@@ -1,0 +1,165 @@
+// Challenges, as the player sees them.
+import random
+import extra/term_ui as ui
+import extra/tui
+import ./app { App }
+import ./generator { Level }
+import ./history { Event }
+import ./printing { dotted, printed }
+import ./screens { has_line, render, screen_of, type_keys }
+
+const not_tried = "Not tried yet. Press r to run this order."
+
+// The timeline's lines on the screen, from the earlier glossary on.
+fn timeline_lines(screen: Str) -> List<Str> {
+  lines = screen.lines()
+  top = lines.find_where(line => line.contains("Earlier glossary")) else panic("no timeline")
+  end = lines.find_where(line => line.contains("Ends up as")) else panic("no glossary")
+  lines[top..end].filter(line => not line.is_blank())
+}
+
+// The order on the screen, with a tip's marks, as in "C✓ A lift B".
+fn order_on(screen: Str) -> Text {
+  timeline_lines(screen)[1..]
+    .map(line => {
+      letter = line.words().first_where(word => word is not "▸" | "↕") else panic("it isn't blank")
+      if letter.starts_with("*") { line.split('\'').list()[1] } else { letter }
+    })
+    .join(" ")
+}
+
+// What the followed word's column has at each step.
+fn story_on(screen: Str) -> List<Text> {
+  timeline_lines(screen).map(line => {
+    line.pad_end(80).char_list()[60..].filter(cell => cell != ' ').map(cell => "{cell}").join("")
+  })
+}
+
+// Carries each row up to its place, and puts it down. She mustn't be holding one, or have won.
+fn arrange(edit app: App, order: [Event]) {
+  for to, event in order {
+    from = app.game.timeline.find(event) else panic("it's one of her rows")
+    if from != to {
+      _ = screen_of(edit app, "g{"j".repeat(from + 1)} {"k".repeat(from - to)} ")
+    }
+  }
+}
+
+// Arranges an order such as "B lift A", runs it and returns the screen.
+fn run(edit app: App, order: Str) -> Text {
+  events: List<Event> = order.words().map(name => {
+    if name.size == 1 { app.game.puzzle.dealt[name[0] - 'A'] } else { Event.arrival(name) }
+  })
+
+  arrange(edit app, events)
+  screen_of(edit app, "r")
+}
+
+test "the deal is tried for free, and another order is hidden until she's back" {
+  var app = App.new(:lane, 291, :challenge)
+  dealt = screen_of(edit app, "")
+  expect order_on(dealt) == "A B C" and dealt.contains("0 of 5") and dealt.contains("Trials: 0")
+  expect has_line(dealt, "gossip pospa pospa posp_zi papozi ✗")
+  expect screen_of(edit app, "r") == dealt
+
+  for keys in ["jj k", " g", "j", "j", "j"] {
+    screen = screen_of(edit app, keys)
+    expect order_on(screen) == "B A C" and has_line(screen, not_tried)
+    expect has_line(screen, "gossip pospa ? ? papozi ?") and has_line(screen, "Trials: 0")
+    expect screen.contains("Following 'friend'") and story_on(screen) == ["si·sa", "", "", ""]
+  }
+
+  expect screen_of(edit app, "gj j g") == dealt
+}
+
+test "the winning order hasn't won until it's run" {
+  var app = App.new(:lane, 42, :challenge)
+  screen = screen_of(edit app, "jj k")
+  expect screen.contains("↕ B") and screen.contains(not_tried) and not screen.contains("Solved")
+
+  won = screen_of(edit app, each("r", "t"))
+  expect has_line(won, "Solved in 1 trial! ★★★ Press n for more. Trials: 1")
+}
+
+test "End carries a row past a win in a challenge, but not in practice" {
+  var app = App.new(:lane, 42, :challenge), practice = App.new(:lane, 42)
+  carried = screen_of(edit app, "j \x1b[F")
+  expect order_on(carried) == "B C A" and carried.contains("↕ A")
+
+  tried = screen_of(edit app, "r")
+  expect tried.contains("▸ A") and tried.contains("1 of 5") and tried.contains("Trials: 1")
+
+  stopped = screen_of(edit practice, "j \x1b[F")
+  expect order_on(stopped) == "B A C" and stopped.contains("Solved unaided!")
+}
+
+test "three trials earn two stars, and four earn one" {
+  var app = App.new(:lane, 291, :challenge)
+  for order in ["B A C", "B C A", "B A C"] { _ = run(edit app, order) }
+  var slower = copy app
+  expect run(edit app, "C B A").contains("Solved in 3 trials! ★★ Press n")
+
+  _ = run(edit slower, "C A B")
+  expect run(edit slower, "C B A").contains("Solved in 4 trials! ★ Press n")
+}
+
+test "a tip marks its row and leaves the new order untried, and any tip earns one star" {
+  var app = App.new(:lane, 291, :challenge)
+  first = screen_of(edit app, "t")
+  expect order_on(first) == "C✓ A B" and first.contains(not_tried) and has_line(first, "Trials: 0")
+
+  var quicker = copy app
+  expect screen_of(edit quicker, "G kr").contains("Solved in 1 trial with 1 tip! ★ Press n")
+
+  next = screen_of(edit app, "t")
+  expect order_on(next) == "C✓ B✓ A" and next.contains(not_tried) and has_line(next, "Trials: 1")
+  expect screen_of(edit app, "r").contains("Solved in 2 trials with 2 tips! ★ Press n")
+}
+
+test "a level and a number give the same puzzle in both kinds of play" {
+  level = each(Level.all)
+  expect App.new(level, 42, :challenge).game.puzzle == App.new(level, 42).game.puzzle
+}
+
+// The glossary and all that's below it, with its colors.
+fn below_timeline(frame: tui.Frame) -> List<List<tui.Run>> {
+  top = frame.text().lines().find_where(line => line.contains("Ends up as"))
+    else panic("no glossary")
+  frame.runs()[top..]
+}
+
+test "untried orders, right or wrong, look alike at every step, even in their colors" {
+  set_time_limit(120s)
+  var app = App.new(each(Level.all), 5, :challenge), session = ui.Session.new((80, 24))
+  puzzle = copy app.game.puzzle
+  var order = copy puzzle.history, rng = random.new(1)
+  arrange(edit app, order)
+  when_right = render(edit session, edit app)
+  for entry in puzzle.entries {
+    earlier = printed(entry.origin.word) + if entry.origin.is_late { "*" } else { "" }
+    line = "{entry.origin.meaning} {earlier} ? ? {printed(entry.target)} ?"
+    expect has_line(when_right.text().replace("»", ""), line)
+  }
+
+  for _ in 0..8 {
+    if order != puzzle.dealt {
+      arrange(edit app, order)
+      session.send_keys("g")
+      for _ in 0..=order.size {
+        expect below_timeline(render(edit session, edit app)) == below_timeline(when_right)
+        session.send_keys("j")
+      }
+
+      // Following each word in turn brings her back to the first.
+      for entry in puzzle.entries {
+        start = order.find(:arrival(entry.origin.meaning)).map(at => at + 1) else 0
+        var story = List.filled(order.size + 1, Text())
+        story[start] = dotted(entry.origin.word)
+        expect story_on(type_keys(edit session, edit app, "")) == story
+        session.send_keys("l")
+      }
+    }
+
+    rng.shuffle(edit order)
+  }
+}
