@@ -3,8 +3,8 @@ import ./game { Game, Kind }
 import ./generator { Level }
 import ./layout
 
-// `levels` holds the one that's highlighted.
-pub type Dialog = help | levels(Level)
+// `levels` and `notebook` hold the line that's highlighted.
+pub type Dialog = help | levels(Level) | notebook(Size)
 
 // `solved` has the levels at which she has won and moved on, since the program started.
 pub type App {
@@ -27,6 +27,11 @@ pub fn App.has_solved(self, level: Level) -> Bool {
 pub fn App.open_levels(edit self) {
   next = Level.all.get(Int(@level) + 1) else @level
   @dialog = :levels(if @game.is_won() { next } else { @level })
+}
+
+// Only a challenge has a notebook. It opens on the newest line.
+pub fn App.open_notebook(edit self) {
+  if @game.kind is :challenge { @dialog = :notebook(@game.trials()) }
 }
 
 // Leaves this puzzle for the one with the next number, which wraps around. A level that's too tall

@@ -6,7 +6,9 @@ import ./app { App }
 import ./generator { Level }
 import ./history { Event }
 import ./printing { dotted, printed }
-import ./screens { has_line, render, screen_of, type_keys }
+import ./screens {
+  dialog_lines, down, escape, has_line, level_rows, render, screen_of, type_keys, up,
+}
 
 const not_tried = "Not tried yet. Press r to run this order."
 
@@ -162,4 +164,101 @@ test "untried orders, right or wrong, look alike at every step, even in their co
 
     rng.shuffle(edit order)
   }
+}
+
+const notebook_keys = "↑↓ choose Enter bring back Esc close q quit"
+
+fn after_two_trials() -> App {
+  var app = App.new(:lane, 291, :challenge)
+  for order in ["B A C", "B C A"] { _ = run(edit app, order) }
+  app
+}
+
+test "the notebook lists the tried orders, and brings one back for free" {
+  var app = after_two_trials()
+  screen = screen_of(edit app, "lG kb")
+  expect screen.contains(" 2  B C A  3 of 5 ")
+  expect dialog_lines(screen)
+    == ["0 A B C 0 of 5", "1 B A C 1 of 5", "2 B C A 3 of 5", "", notebook_keys]
+
+  back = screen_of(edit app, each(up, "k", "jk", "kkkj", "kk{down}") + each("\r", " "))
+  expect order_on(back) == "B A C" and back.contains("1 of 5") and back.contains("Trials: 2")
+  expect back.contains("▸ A") and back.contains("Following 'gossip'")
+  expect screen_of(edit app, "r") == back
+}
+
+test "the board takes no keys behind the notebook, and Esc changes nothing" {
+  var app = after_two_trials()
+  _ = screen_of(edit app, " k")
+  before = copy app
+  _ = screen_of(edit app, "bkrtlcn?{escape}")
+  expect app == before and app.game.is_holding and app.game.is_untried()
+}
+
+test "q quits from the notebook" {
+  var app = after_two_trials(), session = ui.Session.new((80, 24))
+  _ = type_keys(edit session, edit app, "bq")
+  expect session.has_quit()
+}
+
+test "r and b do nothing in practice" {
+  var app = App.new(:lane, 291)
+  screen = screen_of(edit app, each("", "jj k", "tt"))
+  before = copy app
+  expect screen_of(edit app, each("r", "b")) == screen and app == before
+  expect screen.contains("←→ follow word  t tip  n new  ? help  q quit")
+}
+
+test "after a win, nothing is hidden or counted, and the notebook leads back to it" {
+  var app = App.new(:docks, 83, :challenge)
+  expect run(edit app, "A E D lift B C").contains("Solved in 1 trial! ★★★")
+  expect app.game.timeline != app.game.puzzle.history
+
+  screen = screen_of(edit app, "gjjjj G")
+  expect order_on(screen) == "A E D B C lift" and screen.contains("6 of 7")
+  expect not screen.contains("Solved") and screen_of(edit app, "r") == screen
+  expect dialog_lines(screen_of(edit app, "b"))
+    == ["0 A B C D E lift 1 of 7", "1 A E D lift B C 7 of 7", "", notebook_keys]
+  expect screen_of(edit app, each("\r", "k\rttttt")).contains("Solved in 1 trial! ★★★")
+}
+
+test "a challenge needs the window that practice does, and names all of its keys there" {
+  level = each(Level.all)
+  rows = level_rows[Int(level)]
+  var app = App.new(level, 5, :challenge)
+  expect screen_of(edit app, "", (80, rows - 1)).contains("at least 80 by {rows}")
+
+  screen = screen_of(edit app, "j ", (80, rows))
+  for entry in app.game.puzzle.entries { expect screen.contains(printed(entry.target)) }
+  expect screen.contains("Trials: 0") and not screen.contains("…")
+  expect has_line(screen, "↑↓ move Space put down ←→ word r run b notes t tip n new ? help q quit")
+  expect dialog_lines(screen_of(edit app, "b", (80, rows))).has(notebook_keys)
+}
+
+test "a notebook that's taller than the window scrolls to every line" {
+  set_time_limit(120s)
+  var app = App.new(:city, u32.max_value(), :challenge), session = ui.Session.new((80, 24))
+  var orders: List<Text> = [order_on(screen_of(edit app, ""))], rng = random.new(1)
+  while orders.size <= 30 {
+    var names = orders[0].words().map(name => "{name}")
+    rng.shuffle(edit names)
+    orders.push_unique(names.join(" "))
+  }
+
+  counts = orders.map(order => run(edit app, order).count("✓"))
+  board = type_keys(edit session, edit app, "")
+  expect board.contains("Trials: 30") and board.contains("puzzle 4294967295")
+  expect order_on(board) == orders[30] and board.count("✓") + board.count("✗") == 8
+  expect board.contains("q quit") and not board.contains("…")
+
+  session.send_keys("b")
+  key = each(up, "k")
+  for number in reverse 0..=30 {
+    frame = render(edit session, edit app)
+    expect ui.highlighted_text(frame).contains("{number}  {orders[number]}  {counts[number]} of 8")
+    expect dialog_lines(frame.text()).has(notebook_keys)
+    session.send_keys(key)
+  }
+
+  expect order_on(type_keys(edit session, edit app, "\r")) == orders[0]
 }

@@ -1,7 +1,8 @@
-// The instructions and the choice of levels.
+// The instructions, the choice of levels and a challenge's notebook.
 import extra/term_ui as ui
 import extra/tui { Style }
 import ./app { App }
+import ./game { Game }
 import ./generator { Level }
 import ./layout
 
@@ -25,6 +26,9 @@ const keys = [
 // The height of the instructions, with their box, when all of them are shown.
 const help_rows = 22
 
+// The notebook's box, its line of keys, and the blank row above that.
+const fixed_notebook_rows = 4
+
 const muted = Style { dim: true }
 
 pub fn show(edit app: App, window_rows: Size) {
@@ -32,6 +36,7 @@ pub fn show(edit app: App, window_rows: Size) {
     none => {}
     some(:help) => help(edit app, window_rows)
     some(:levels(highlighted)) => levels(edit app, highlighted, window_rows)
+    some(:notebook(highlighted)) => notebook(edit app, highlighted, window_rows)
   }
 }
 
@@ -65,16 +70,19 @@ fn instructions() {
   }
 }
 
+// A list of `count` lines that's `rows` tall. Returns the line that's highlighted now.
+fn choose_line(count: Size, highlighted: Size, rows: Size, line: fn(Size) -> Text) -> Size {
+  var position =
+    ui.list("lines", count, highlighted, height: :fixed(rows), at => ui.label(line(at)))
+  if ui.is_pressed(:char('k')) and position > 0 { position -= 1 }
+  if ui.is_pressed(:char('j')) and position < count - 1 { position += 1 }
+  position
+}
+
 fn levels(edit app: App, highlighted: Level, window_rows: Size) {
   ui.dialog("levels", "New puzzle", width: :fixed(56), () => {
     count = Level.all.size
-    var position = ui.list("levels", count, Int(highlighted), height: :fixed(count), at => {
-      ui.label(level_line(Level.all[at], app))
-    })
-
-    if ui.is_pressed(:char('k')) and position > 0 { position -= 1 }
-    if ui.is_pressed(:char('j')) and position < count - 1 { position += 1 }
-
+    position = choose_line(count, Int(highlighted), count, at => level_line(Level.all[at], app))
     level = Level.all[position]
     if level != highlighted { app.dialog = :levels(level) }
 
@@ -103,4 +111,35 @@ fn level_line(level: Level, app: App) -> Text {
   }
 
   " {tick} {level.number()}  {level.title.pad_end(18)}{level.cards} cards{late}"
+}
+
+fn notebook(edit app: App, highlighted: Size, window_rows: Size) {
+  ui.dialog("notebook", "Notebook", width: :fixed(56), () => {
+    count = app.game.notebook.size
+    rows = min(count, window_rows - fixed_notebook_rows)
+    number = choose_line(count, highlighted, rows, at => notebook_line(at, app.game))
+    if number != highlighted { app.dialog = :notebook(number) }
+
+    ui.label("")
+    ui.label(" ↑↓ choose  Enter bring back  Esc close  q quit", style: muted)
+    if ui.is_pressed(:enter) or ui.is_pressed(:char(' ')) {
+      app.game.bring_back(number)
+      app.dialog = none
+    }
+
+    if ui.is_pressed(:escape) { app.dialog = none }
+    if ui.is_pressed(:char('q')) { ui.quit() }
+  })
+}
+
+fn notebook_line(number: Size, game: Game) -> Text {
+  puzzle = game.puzzle
+  order = game.notebook[number]
+  rows = order.map(event => match event {
+    :change(card) => "{puzzle.letter(card)}"
+    :arrival(meaning) => meaning
+  })
+
+  label = "{number}".pad_start("{game.trials()}".size)
+  " {label}  {rows.join(" ")}  {puzzle.count_explained(order)} of {puzzle.entries.size}"
 }

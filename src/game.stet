@@ -32,8 +32,8 @@ pub type Game {
   // Nothing that she does changes the puzzle itself, or the kind of play.
   claim every method { @puzzle == old @puzzle }
   claim every method { @kind == old @kind }
-  // With nothing held, only a tip changes the order.
-  claim every method except [take_tip] {
+  // With nothing held, only a tip or the notebook changes the order.
+  claim every method except [take_tip, bring_back] {
     if not old @is_holding { @timeline == old @timeline }
   }
   // The notebook starts with the deal, and has whole orders, once each.
@@ -242,6 +242,17 @@ pub fn Game.run(edit self) {
 
   if @puzzle.is_solved_by(@timeline) { @score = Score { trials: @trials() + 1, tips: @tips_taken } }
   @notebook.push(@timeline)
+}
+
+// Goes back to the order on this line of a challenge's notebook.
+pub fn Game.bring_back(edit self, number: Size) {
+  require @kind is :challenge and number < @notebook.size
+
+  claim @timeline == @notebook[number] and not @is_holding and not @is_untried()
+  claim @step == old @step and @followed == old @followed
+
+  @timeline = @notebook[number]
+  @is_holding = false
 }
 
 // Finds the first place where her timeline departs from the real history, and moves the real event

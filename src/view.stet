@@ -50,6 +50,7 @@ fn play(edit app: App) {
   if is_either_pressed(:char(' '), :enter) { app.game.pick_up_or_put_down() }
   if ui.is_pressed(:char('r')) { app.game.run() }
   if ui.is_pressed(:char('t')) { app.game.take_tip() }
+  if ui.is_pressed(:char('b')) { app.open_notebook() }
   if ui.is_pressed(:char('n')) { app.open_levels() }
   if ui.is_pressed(:char('?')) { app.dialog = :help }
 }
@@ -115,6 +116,7 @@ fn card_summary(card: Card, game: Game) -> Text {
   summary
 }
 
+// A challenge's keys fill the line, so some have shorter names.
 fn key_line(game: Game) {
   var keys: List<(Str, Str)> = [
     ("↑↓", if game.is_holding { "move" } else { "step" }),
@@ -122,13 +124,14 @@ fn key_line(game: Game) {
   ]
   match game.kind {
     :practice => keys.push(("←→", "follow word"))
-    :challenge => keys.extend([("←→", "word"), ("r", "run")])
+    :challenge => keys.extend([("←→", "word"), ("r", "run"), ("b", "notes")])
   }
 
   keys.extend([("t", "tip"), ("n", "new"), ("?", "help"), ("q", "quit")])
   runs = keys.flat_map(((key, action)) => [
     tui.Run { text: key, style: Style { bold: true } },
-    tui.Run { text: " {action}  ", style: Style { dim: true } },
+    tui.Run { text: " {action}", style: Style { dim: true } },
+    tui.Run { text: "  ", style: Style { dim: true } },
   ])
-  ui.styled_text(runs, wraps: false)
+  ui.styled_text(runs[..runs.size - 1], wraps: false)
 }
