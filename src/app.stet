@@ -2,31 +2,46 @@
 import ./game { Game, Kind }
 import ./generator { Level }
 import ./layout
+import ./score { Stars }
 
-// `levels` and `notebook` hold the line that's highlighted.
-pub type Dialog = help | levels(Level) | notebook(Size)
+// `levels` and `notebook` hold the line that's highlighted. The kind is for the next puzzle.
+pub type Dialog = help | levels(Level, Kind) | notebook(Size)
 
-// `solved` has the levels at which she has won and moved on, since the program started.
+// `solved` has the levels at which she has won and moved on, since the program started, and `stars`
+// has the best of her challenges among those wins.
 pub type App {
   pub readonly level: Level,
   pub readonly seed: u32,
   pub game: Game,
   pub dialog: Dialog? = none,
   solved: Set<Level> = Set(),
+  stars: Map<Level, Stars> = Map(),
 }
 
 pub fn App.new(level: Level, seed: u32, kind: Kind = :practice) -> App {
   App { level, seed, game: Game.new(generator.generate(level, seed), kind) }
 }
 
+// A challenge's tick outlasts its winning order.
 pub fn App.has_solved(self, level: Level) -> Bool {
-  @solved.has(level) or (level == @level and @game.is_won())
+  claim if @game.counts_trials() { result == @solved.has(level) }
+  claim if level == @level and @game.score is not none { result }
+
+  @solved.has(level) or (level == @level and (@game.score is not none or @game.is_won()))
+}
+
+pub fn App.best_stars(self, level: Level) -> Stars {
+  earlier = @stars.get(level) else 0
+  if level == @level and @game.score is some(score) { max(earlier, score.stars()) } else { earlier }
 }
 
 // After a win, the next level is offered. The last one has no end of puzzles.
 pub fn App.open_levels(edit self) {
+  // The offer doesn't give away an order that she hasn't run.
+  claim if @game.counts_trials() { @dialog == :levels(@level, :challenge) }
+
   next = Level.all.get(Int(@level) + 1) else @level
-  @dialog = :levels(if @game.is_won() { next } else { @level })
+  @dialog = :levels(if @game.is_won() { next } else { @level }, @game.kind)
 }
 
 // Only a challenge has a notebook. It opens on the newest line.
@@ -36,9 +51,13 @@ pub fn App.open_notebook(edit self) {
 
 // Leaves this puzzle for the one with the next number, which wraps around. A level that's too tall
 // for the window is refused.
-pub fn App.start(edit self, level: Level, window_rows: Size) {
+pub fn App.start(edit self, level: Level, kind: Kind, window_rows: Size) {
   claim if layout.rows_for_level(level) <= window_rows {
-    @level == level and @seed == (old @seed) +% 1
+    @level == level
+      and @seed == (old @seed) +% 1
+      and @game.kind == kind
+      and @game.trials() == 0
+      and @game.tips_taken == 0
   } else {
     identical(self, old self)
   }
@@ -46,8 +65,15 @@ pub fn App.start(edit self, level: Level, window_rows: Size) {
   // She never gives up her puzzle for one that the window can't show.
   claim identical(self, old self) or layout.rows_for_game(@game) <= window_rows
 
+  // Moving on neither loses a tick or a star, nor earns one.
+  claim every other: Level {
+    @has_solved(other) == (old self).has_solved(other)
+      and @best_stars(other) == (old self).best_stars(other)
+  }
+
   if window_rows < layout.rows_for_level(level) { return }
 
-  if @game.is_won() { @solved.add(@level) }
-  self = App { ..App.new(level, @seed +% 1), solved: @solved }
+  if @has_solved(@level) { @solved.add(@level) }
+  @stars[@level] = @best_stars(@level)
+  self = App { ..App.new(level, @seed +% 1, kind), solved: @solved, stars: @stars }
 }

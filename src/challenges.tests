@@ -7,7 +7,8 @@ import ./generator { Level }
 import ./history { Event }
 import ./printing { dotted, printed }
 import ./screens {
-  dialog_lines, down, escape, has_line, level_rows, render, screen_of, type_keys, up,
+  dialog_lines, down, escape, expect_whole_list, has_line, level_rows, render, screen_of, type_keys,
+  up,
 }
 
 const not_tried = "Not tried yet. Press r to run this order."
@@ -261,4 +262,101 @@ test "a notebook that's taller than the window scrolls to every line" {
   }
 
   expect order_on(type_keys(edit session, edit app, "\r")) == orders[0]
+}
+
+// The line that the list of levels opens on. She then goes back to her puzzle.
+fn offered_level(edit app: App) -> Text {
+  var session = ui.Session.new((80, 24))
+  session.send_keys("n")
+  line = ui.highlighted_text(render(edit session, edit app))
+    .lines()
+    .filter(it => it.contains("cards"))
+    .join("")
+  _ = type_keys(edit session, edit app, escape)
+  line.words().list().join(" ")
+}
+
+// The lines of the list that have a tick or a star.
+fn honors(edit app: App) -> List<Text> {
+  lines = dialog_lines(screen_of(edit app, "n"))
+  _ = screen_of(edit app, escape)
+  lines.filter(line => line.contains("✓") or line.contains("★"))
+}
+
+test "the winning order earns its tick, its stars and the next level only once it's run" {
+  var app = App.new(:lane, 42, :challenge)
+  _ = screen_of(edit app, "jj k")
+  expect offered_level(edit app) == "1 Lantern Lane 3 cards" and honors(edit app).is_empty()
+
+  var quitter = copy app
+  expect screen_of(edit quitter, "n\r").contains("Level 1: Lantern Lane, puzzle 43")
+  expect honors(edit quitter).is_empty()
+
+  expect screen_of(edit app, "r").contains("Solved in 1 trial! ★★★")
+  expect offered_level(edit app) == "2 Fish Market 4 cards"
+  expect honors(edit app) == ["✓ 1 Lantern Lane 3 cards ★★★"]
+}
+
+test "a level keeps its tick and its best stars, whatever she does next" {
+  var app = App.new(:docks, 83, :challenge)
+  best: List<Text> = ["✓ 4 The Docks 5 cards, 1 late word ★★★"]
+  _ = run(edit app, "A E D lift B C")
+  expect screen_of(edit app, "gjjjj G").contains("6 of 7") and honors(edit app) == best
+
+  next = screen_of(edit app, "n\r")
+  expect next.contains("Level 4: The Docks, puzzle 84") and next.contains("Trials: 0")
+  expect honors(edit app) == best
+  expect screen_of(edit app, "tttttt").contains("tips! ★ Press n") and honors(edit app) == best
+  expect screen_of(edit app, "nkc\rttttt").contains("Solved with") and honors(edit app) == best
+}
+
+test "practice earns no stars, and a better challenge raises them" {
+  var app = App.new(:city, 1)
+  line = "✓ 7 The Whole City 7 cards, 2 late words"
+  _ = screen_of(edit app, "tttttttt")
+  expect honors(edit app) == [line]
+
+  _ = screen_of(edit app, "nc\rttttttttt")
+  expect honors(edit app) == ["{line} ★"]
+
+  _ = screen_of(edit app, "n\r")
+  arrange(edit app, copy app.game.puzzle.history)
+  expect screen_of(edit app, "r").contains("Solved in 1 trial! ★★★")
+  expect honors(edit app) == ["{line} ★★★"]
+}
+
+test "c switches the kind of the next puzzle, and never of the one in play" {
+  var app = App.new(:docks, 82), session = ui.Session.new((80, 20))
+  board = type_keys(edit session, edit app, "c")
+  refused = type_keys(edit session, edit app, "nc{down}\r")
+  expect refused.contains("Level 5 needs a window") and refused.contains("Next puzzle: challenge")
+  expect type_keys(edit session, edit app, escape) == board and not board.contains("Trials")
+  expect type_keys(edit session, edit app, "n").contains("Next puzzle: practice")
+
+  started = type_keys(edit session, edit app, each("c\r", "ccc ", "kcj\r"))
+  expect started.contains("Level 4: The Docks, puzzle 83")
+  expect started.contains("1 of 7") and started.contains("Trials: 0")
+  expect type_keys(edit session, edit app, "n").contains("Next puzzle: challenge")
+
+  var practice = App.new(:docks, 84)
+  expect type_keys(edit session, edit app, "c\r") == screen_of(edit practice, "", (80, 20))
+}
+
+test "the list and a full notebook fit the shortest window, with their keys" {
+  var app = after_two_trials()
+  for order in ["A C B", "C A B", "C B A"] { _ = run(edit app, order) }
+  notebook = dialog_lines(screen_of(edit app, "b", (80, 15)))
+  expect notebook[0] == "0 A B C 0 of 5" and notebook[5..] == ["5 C B A 5 of 5", "", notebook_keys]
+
+  list = screen_of(edit app, "\rn", (80, 15))
+  expect_whole_list(list)
+  expect dialog_lines(list).has("Next puzzle: challenge c switch")
+}
+
+test "in a window that's too small, a challenge's keys do nothing" {
+  var app = after_two_trials()
+  _ = screen_of(edit app, " k" + each("", "b", "n"))
+  before = copy app
+  _ = screen_of(edit app, each("r", "t", "b", "c", "k", "\r", escape), each((79, 24), (80, 3)))
+  expect app == before
 }

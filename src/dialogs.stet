@@ -2,7 +2,7 @@
 import extra/term_ui as ui
 import extra/tui { Style }
 import ./app { App }
-import ./game { Game }
+import ./game { Game, Kind }
 import ./generator { Level }
 import ./layout
 
@@ -35,7 +35,7 @@ pub fn show(edit app: App, window_rows: Size) {
   match app.dialog {
     none => {}
     some(:help) => help(edit app, window_rows)
-    some(:levels(highlighted)) => levels(edit app, highlighted, window_rows)
+    some(:levels(highlighted, kind)) => levels(edit app, highlighted, kind, window_rows)
     some(:notebook(highlighted)) => notebook(edit app, highlighted, window_rows)
   }
 }
@@ -79,16 +79,24 @@ fn choose_line(count: Size, highlighted: Size, rows: Size, line: fn(Size) -> Tex
   position
 }
 
-fn levels(edit app: App, highlighted: Level, window_rows: Size) {
+fn levels(edit app: App, highlighted: Level, kind: Kind, window_rows: Size) {
   ui.dialog("levels", "New puzzle", width: :fixed(56), () => {
     count = Level.all.size
     position = choose_line(count, Int(highlighted), count, at => level_line(Level.all[at], app))
     level = Level.all[position]
-    if level != highlighted { app.dialog = :levels(level) }
+    if level != highlighted { app.dialog = :levels(level, kind) }
+    if ui.is_pressed(:char('c')) {
+      app.dialog = :levels(level, if kind is :practice { :challenge } else { :practice })
+    }
 
     ui.label(size_warning(level, window_rows), style: Style { color: :yellow })
+    ui.row(() => {
+      ui.label(" Next puzzle: {kind.name}", style: Style { bold: true }, width: :fixed(25))
+      ui.label("c switch", style: muted)
+    })
+
     ui.label(" ↑↓ choose  Enter start  Esc back to this puzzle", style: muted)
-    if ui.is_pressed(:enter) or ui.is_pressed(:char(' ')) { app.start(level, window_rows) }
+    if ui.is_pressed(:enter) or ui.is_pressed(:char(' ')) { app.start(level, kind, window_rows) }
     if ui.is_pressed(:escape) { app.dialog = none }
     if ui.is_pressed(:char('q')) { ui.quit() }
   })
@@ -110,7 +118,9 @@ fn level_line(level: Level, app: App) -> Text {
     ", " + level.late_words.with_noun("late word", "late words")
   }
 
-  " {tick} {level.number()}  {level.title.pad_end(18)}{level.cards} cards{late}"
+  contents = "{level.cards} cards{late}"
+  stars = "★".repeat(app.best_stars(level))
+  " {tick} {level.number()}  {level.title.pad_end(18)}{contents.pad_end(23)}{stars}"
 }
 
 fn notebook(edit app: App, highlighted: Size, window_rows: Size) {
