@@ -200,10 +200,11 @@ test "no order makes a word too long for its column" {
   }
 }
 
-test "the instructions fit, and the board takes no moves behind them" {
+test "the instructions open at their start, and the board takes no moves behind them" {
   var app = sample_app()
-  screen = screen_of(edit app, "?jt")
+  screen = screen_of(edit app, "?")
   expect screen.contains("two glossaries") and screen.contains("Press Space to play")
+  expect screen_of(edit app, "jt").contains("Press Space to play")
   expect app.game.step == 0
   expect not screen_after("?" + each(" ", "?", escape)).contains("How to play")
 }
@@ -215,8 +216,19 @@ test "the instructions say how to start in the smallest window that level 1 asks
 }
 
 test "the instructions offer to scroll just when their end is out of sight" {
-  screen = screen_after("?", (80, each(14..=26)))
-  expect screen.contains("scroll for more") == not screen.contains("choose a new puzzle")
+  screen = screen_after("?", (80, each(14..=45)))
+  expect screen.contains("scroll for more") == not screen.contains("practice and challenge.")
+}
+
+test "the instructions open on every key, and go on to explain chances and challenges" {
+  expect screen_after("?").contains(each("choose a new puzzle", "run your order", "the notebook"))
+
+  whole = dialog_lines(screen_after("?", (80, 60))).join(" ")
+  for topic in ["+E-CDG means", "is one trial", "★★★", "c switches"] {
+    expect whole.contains(topic)
+  }
+
+  for rude in rude_spellings { expect not whole.contains(rude) }
 }
 
 test "in any window that's accepted, a dialog shows its way out, and the arrows reach all of it" {
