@@ -394,6 +394,7 @@ table Press   | bytes: Str {
   g           | "g"
   capital_g   | "G"
   t           | "t"
+  r           | "r"
 }
 
 // A plain model of the keys, written from README.md and NOTES.md. It doesn't use Game.
@@ -404,9 +405,36 @@ data Player {
   is_holding: Bool = false,
   followed: Int = 0,
   tips: List<Int> = [],  // the step that each tip put right
+  is_challenge: Bool = false,
+  trials: List<List<Event>> = [],
+  result: Text? = none,  // how a won challenge is announced
+}
+
+fn Player.is_counted(self) -> Bool { @is_challenge and @result is none }
+
+fn Player.is_untried(self) -> Bool {
+  @is_counted() and @rows != @puzzle.dealt and not @trials.has(@rows)
+}
+
+fn Player.run(edit self) {
+  if not @is_counted() { return }
+
+  @is_holding = false
+  if @is_untried() { @trials.push(@rows) }
+  if @puzzle.is_solved_by(@rows) {
+    @result = match (@trials.size, @tips.size) {
+      (1, 0) => "Solved in 1 trial! ★★★"
+      (2 | 3, 0) => "Solved in {@trials.size} trials! ★★"
+      (trials, 0) => "Solved in {trials} trials! ★"
+      (trials, tips) =>
+        "Solved in {trials.with_noun("trial", "trials")} with {tips.with_noun("tip", "tips")}! ★"
+    }
+  }
 }
 
 fn Player.press(edit self, press: Press) {
+  if press is :r | :t { @run() }
+
   last_word = @puzzle.entries.size - 1
   match press {
     :up_arrow | :k => @go_toward(@step - 1)
@@ -416,6 +444,7 @@ fn Player.press(edit self, press: Press) {
     :left_arrow | :h => @followed = if @followed == 0 { last_word } else { @followed - 1 }
     :right_arrow | :l => @followed = if @followed == last_word { 0 } else { @followed + 1 }
     :enter | :space => if @step > 0 { @is_holding = not @is_holding }
+    :r => {}
     :t => if not @puzzle.is_solved_by(@rows) {
       (@step, @is_holding) = (1, false)
       while @rows[..@step] == @puzzle.history[..@step] { @step += 1 }
@@ -435,7 +464,7 @@ fn Player.go_toward(edit self, wanted: Int) {
 
     held = @rows.remove(from - 1)
     @rows.insert(@step - 1, held)
-    if @puzzle.is_solved_by(@rows) {
+    if not @is_counted() and @puzzle.is_solved_by(@rows) {
       @is_holding = false
       return
     }
@@ -457,6 +486,8 @@ fn Player.chances(self, sign: Str, word: [u8], other: [u8]) -> Text {
 
 // What a word's row should have under "At this step" and "Chances".
 fn Player.step_cells(self, origin: Origin) -> Text {
+  if @is_untried() { return "?" }
+
   now = origin.after(@rows[..@step]) else return "(not yet)"
   was = origin.after(@rows[..max(@step - 1, 0)]) else return "{printed(now)} joins"
   if was == now { return printed(now) }
@@ -485,17 +516,32 @@ fn expect_shows(screen: Str, player: Player) {
     target = words.spelling(entry.target)
     verdict = if outcome == target { "✓" } else { "✗" }
     expect cells.has("»") == (at == player.followed) and cells.has(entry.origin.meaning)
-    expect cells.last_items(3).join(" ") == "{printed(outcome)} {target} {verdict}"
+    expect cells.last_items(3).join(" ")
+      == if player.is_untried() { "? {target} ?" } else { "{printed(outcome)} {target} {verdict}" }
 
     earlier = words.spelling(entry.origin.word) + if entry.origin.is_late { "*" } else { "" }
     expect cells[..cells.size - 3].join(" ").trim_prefix("» ")
       == "{entry.origin.meaning} {earlier} {player.step_cells(entry.origin)}"
   }
 
+  expect_status(screen, player)
+}
+
+fn expect_status(screen: Str, player: Player) {
+  trials = "Trials: {player.trials.size}"
+  expect screen.lines().any(line => line.trim().ends_with(trials)) == player.is_challenge
+  expect screen.contains("Not tried yet.") == player.is_untried()
+  if player.is_untried() {
+    expect has_line(screen, "Not tried yet. Press r to run this order.")
+      and has_line(screen, trials)
+    return
+  }
+
   expect screen.contains("Solved") == not screen.contains("✗")
 
   total = player.puzzle.entries.size
   expect screen.contains(match (screen.count("✗"), player.tips.size) {
+    (0, _) if player.is_challenge => player.result else panic("she sees a win that she hasn't run")
     (0, 0) => "Solved unaided"
     (0, tips) => "Solved with {tips} tip"
     (wrong, _) => "later glossary: {total - wrong} of {total}"
@@ -518,4 +564,49 @@ test "the screen follows a plain model of the keys, at every level" {
   }
 
   expect has_won
+}
+
+// Opens the notebook, goes up to a line, reads it and brings its order back.
+fn use_notebook(edit session: ui.Session, edit app: App, edit player: Player, number: Int) {
+  puzzle = copy player.puzzle
+  player.rows = if number == 0 { puzzle.dealt } else { player.trials[number - 1] }
+  player.is_holding = false
+  names = player.rows.map(row => match row {
+    :change(card) => puzzle.letters([card])
+    :arrival(meaning) => meaning
+  })
+
+  matching = puzzle.entries.count(entry => entry.origin.after(player.rows) == entry.target)
+
+  session.send_keys("b" + up.repeat(player.trials.size - number))
+  line = "{number}  {names.join(" ")}  {matching} of {puzzle.entries.size}"
+  expect ui.highlighted_text(render(edit session, edit app)).contains(line)
+  session.send_keys("\r")
+}
+
+test "a challenge and its notebook follow the model too, before the win and after it" {
+  set_time_limit(120s)
+  var app = App.new(each(Level.all), u32(each(0..3)), :challenge)
+  var session = ui.Session.new((80, 24))
+  var player = Player { puzzle: app.game.puzzle, rows: app.game.puzzle.dealt, is_challenge: true }
+  var rng = random.new(app.seed)
+
+  for turn in 0..400 {
+    // Tips would soon end the challenge, so she does without them at first. An unbroken run of them
+    // then makes sure of a win.
+    presses = Press.all.filter(press => turn >= 250 or press != :t)
+    is_taking_tips = 300 <= turn < 309
+    if rng.below(20) == 0 and not is_taking_tips {
+      use_notebook(edit session, edit app, edit player, rng.below(player.trials.size + 1))
+    } else {
+      press = if is_taking_tips { Press.t } else { presses[rng.below(presses.size)] }
+      session.send_keys(press.bytes)
+      player.press(press)
+    }
+
+    expect_shows(render(edit session, edit app).text(), player)
+    expect app.game.notebook[1..] == player.trials
+  }
+
+  expect player.result is not none
 }

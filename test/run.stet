@@ -34,6 +34,16 @@ fn main() {
   terminal.add("njjjjjj\rtttttttt".bytes)
   wait_for(terminal, edit screen, "Level 7")
   wait_for(terminal, edit screen, "Solved with")
+
+  // In a challenge, a ninth t runs the order that the eighth tip makes.
+  terminal.add("nc\r".bytes)
+  wait_for(terminal, edit screen, "Trials: 0")
+  terminal.add("t".bytes)
+  wait_for(terminal, edit screen, "Not tried yet.")
+  terminal.add("tttttttt".bytes)
+  wait_for(terminal, edit screen, "Solved in")
+  terminal.add("b".bytes)
+  wait_for(terminal, edit screen, "0  A B C D E F G")
   terminal.add("q".bytes)
 
   // Read to the end, since it can't end while the terminal's buffer is full.
