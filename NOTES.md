@@ -1,8 +1,9 @@
 # Notes
 
 ## Open question
-- After I've won a challenge and moved on to an order that doesn't win, should n still highlight the
-  next level? For now it highlights this one, as in practice. The tick and the stars stay either way.
+- What should w do in a challenge's untried order? Its ticket says that it works in challenges, but
+  there it would give away which words are wrong, for free, against rule 10. For now it does nothing
+  until the order is run. It could instead go to the very next word, as → does.
 
 ## Rules that must always hold
 1. A card changes every word that it fits and that's in the city at the time, and never a word that
@@ -23,6 +24,8 @@
 11. My trials are exactly the different orders that I've run, other than the deal, up to my win. The
     notebook has each once, with its true count.
 12. Challenges change nothing in practice. It hides nothing, counts no trials and earns no stars.
+13. Pressing w changes nothing but which word I'm following. My order, step, held row, trials, tips
+    and stars stay as they were.
 
 ## Other rules
 - The player is told which words are late, and how each was spelled when it joined. She only has to
@@ -43,6 +46,11 @@
   only while the order wins.
 - In an untried order, "At this step" is `?` even at the earlier glossary, and for a late word that
   hasn't joined yet.
+- w follows the next word down the glossary that ends up wrong after the whole timeline, whichever
+  step she's at, and goes around at the end. Late words count, even before they join. If no other
+  word is wrong, or the order is untried, she goes on following the same one.
+- After a challenge is won, n highlights the next level only while the order wins, as in practice.
+  The tick and the stars stay either way.
 - After a challenge is won, t moves and marks a row as in practice, and the result doesn't count it.
 - Opening the notebook and leaving it by Esc doesn't put down a held row.
 - A tip follows the real history, even if another move would win at once. So it may move a row that
