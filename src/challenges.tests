@@ -7,8 +7,8 @@ import ./generator { Level }
 import ./history { Event }
 import ./printing { dotted, printed }
 import ./screens {
-  dialog_lines, down, escape, expect_whole_list, has_line, level_rows, render, screen_of, type_keys,
-  up,
+  dialog_lines, down, escape, expect_whole_list, followed_by_w, has_line, level_rows, render,
+  screen_of, type_keys, up,
 }
 
 const not_tried = "Not tried yet. Press r to run this order."
@@ -358,5 +358,48 @@ test "in a window that's too small, a challenge's keys do nothing" {
   _ = screen_of(edit app, " k" + each("", "b", "n"))
   before = copy app
   _ = screen_of(edit app, each("r", "t", "b", "c", "k", "\r", escape), each((79, 24), (80, 3)))
+  expect app == before
+}
+
+test "w follows the wrong words of a tried order, and costs no trial or star" {
+  var app = App.new(:lane, 291, :challenge)
+  tried = run(edit app, "B C A")
+  expect tried.contains("3 of 5") and tried.contains("Following 'friend'")
+  expect followed_by_w(edit app, 3) == ["gossip", "luck", "gossip"]
+  expect screen_of(edit app, "").contains("Trials: 1")
+  expect run(edit app, "C B A").contains("Solved in 2 trials! ★★ Press n")
+}
+
+test "w skips a late word that's right, and follows one that's wrong, in the largest puzzle" {
+  var app = App.new(:city, u32.max_value(), :challenge)
+  expect run(edit app, "A B D E F G scooter tram C").contains("1 of 8")
+  expect screen_of(edit app, "hhh").contains("Following 'song'")
+  expect followed_by_w(edit app, 2) == ["tram", "alley"]
+}
+
+test "w gives away nothing about an untried order, right or wrong, whichever word is followed" {
+  var app = App.new(:lane, 291, :challenge)
+
+  // These reach every order but the deal: with a row held, with none, and by tips.
+  screen = screen_of(edit app, each("j j", "j jj ", "G k ", "t", "tt") + "l".repeat(each(0..5)))
+  before = copy app
+  expect screen.contains(not_tried)
+  expect screen_of(edit app, "w") == screen and app == before
+}
+
+test "after a win, w works in an order that was never run" {
+  var app = App.new(:docks, 83, :challenge)
+  _ = run(edit app, "A E D lift B C")
+  expect order_on(screen_of(edit app, "gjjjj G")) == "A E D B C lift"
+  expect followed_by_w(edit app, 1) == ["lift"]
+}
+
+test "w does nothing behind a dialog, or in a window that's too small" {
+  var app = App.new(:docks, 83, :challenge)
+  before = copy app
+  screen = screen_of(edit app, each("b", "n", "?") + "w{escape}")
+  expect screen.contains("Following 'boat'") and screen.contains("Trials: 0") and app == before
+
+  _ = screen_of(edit app, "w", each((79, 24), (80, 19)))
   expect app == before
 }

@@ -104,6 +104,16 @@ spec fn has_run(before: Game, after: Game) -> Bool {
     }
 }
 
+// After her whole timeline, the word at this position isn't as the later glossary spells it.
+spec fn ends_up_wrong(game: Game, at: Int) -> Bool {
+  game.puzzle.entries.get(at) is some(entry) and entry.origin.after(game.timeline) != entry.target
+}
+
+// How far down the glossary this position is from the followed word, going around at the end.
+spec fn distance_to(game: Game, at: Int) -> Int {
+  at - game.followed + if at < game.followed { game.puzzle.entries.size } else { 0 }
+}
+
 pub fn Game.new(take puzzle: Puzzle, kind: Kind = :practice) -> Game {
   claim result.puzzle == old puzzle and result.timeline == result.puzzle.dealt
   claim not reproduces(result.timeline, result.puzzle.entries)
@@ -220,6 +230,32 @@ pub fn Game.follow_another(edit self, distance: Int) {
   claim identical(self, Game { ..old self, followed: @followed })
 
   @followed = (@followed + distance).floor_mod(@puzzle.entries.size)
+}
+
+// Follows the next word down the glossary that ends up wrong, and goes around at the end.
+pub fn Game.follow_next_wrong(edit self) {
+  claim identical(self, Game { ..old self, followed: @followed })
+
+  // She moves only to a wrong word. If there's another, she gets to the nearest.
+  claim @followed == old @followed or ends_up_wrong(self, @followed)
+  claim every at in 0..@puzzle.entries.size {
+    if not @is_untried() and at != old @followed and ends_up_wrong(self, at) {
+      1 <= distance_to(old self, @followed) <= distance_to(old self, at)
+    }
+  }
+
+  // Until she wins a challenge, she learns nothing about an order that she hasn't run.
+  claim if @counts_trials() and not @notebook.has(@timeline) { identical(self, old self) }
+
+  if @is_untried() { return }
+
+  for distance in 1..@puzzle.entries.size {
+    at = (@followed + distance) % @puzzle.entries.size
+    if not @puzzle.entries[at].is_explained_by(@timeline) {
+      @followed = at
+      return
+    }
+  }
 }
 
 // Puts down what she's holding, and tries her order.

@@ -30,6 +30,15 @@ pub fn has_line(screen: Str, line: Str) -> Bool {
   screen.lines().any(shown => shown.words().list().join(" ") == line)
 }
 
+// Presses w this many times, and returns the word that the screen follows after each.
+pub fn followed_by_w(edit app: App, presses: Size) -> List<Text> {
+  List.filled_by(presses, _ => {
+    screen = screen_of(edit app, "w")
+    rest = screen.cut_text("Following '").1 else panic("no word is followed")
+    copy rest.cut('\'').0
+  })
+}
+
 // The words inside the dialog's box, without its border or a scroll bar.
 pub fn dialog_lines(screen: Str) -> List<Text> {
   rows = screen.lines().map(line => line.char_list())

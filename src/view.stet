@@ -47,6 +47,7 @@ fn play(edit app: App) {
   if is_either_pressed(:end, :char('G')) { app.game.move_to_end(:later) }
   if is_either_pressed(:left, :char('h')) { app.game.follow_another(-1) }
   if is_either_pressed(:right, :char('l')) { app.game.follow_another(1) }
+  if ui.is_pressed(:char('w')) { app.game.follow_next_wrong() }
   if is_either_pressed(:char(' '), :enter) { app.game.pick_up_or_put_down() }
   if ui.is_pressed(:char('r')) { app.game.run() }
   if ui.is_pressed(:char('t')) { app.game.take_tip() }

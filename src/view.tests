@@ -8,8 +8,8 @@ import ./puzzle { Puzzle }
 import ./rude_spellings { rude_spellings }
 import ./samples { clip, ending, lisp, origins, sample_puzzle, tram }
 import ./screens {
-  dialog_lines, down, escape, expect_whole_list, has_line, level_rows, render, screen_of, type_keys,
-  up,
+  dialog_lines, down, escape, expect_whole_list, followed_by_w, has_line, level_rows, render,
+  screen_of, type_keys, up,
 }
 import ./words
 
@@ -83,6 +83,33 @@ test "following goes around the glossary, and a late word's story starts when it
   screen = screen_after(each("h", "ll", "lllll"))
   expect has_line(screen, "C Salon lisp a word-initial k becomes s")
   expect has_line(screen, "* Late word the word for 'tram' joins ki·tel")
+}
+
+test "w skips the right words, goes around, and counts a late word that hasn't joined" {
+  var app = App.new(:docks, 83)
+  opening = screen_of(edit app, "")
+  expect opening.contains("Following 'boat'") and app.game.step == 0
+  expect opening.lines().any(line => line.contains("lift") and line.contains("(not yet)"))
+  expect followed_by_w(edit app, 6) == ["bridge", "dance", "moon", "river", "lift", "boat"]
+  expect screen_of(edit app, "") == opening
+}
+
+test "w finds the only wrong word at any step, and stays on it" {
+  var app = App.new(:docks, 83)
+  screen = screen_of(edit app, "Gk kkk Gk kk g" + "j".repeat(each(0..=6)))
+  expect app.game.timeline == [0, 4, 3, 1, 2, 5].map(at => app.game.puzzle.dealt[at])
+  expect screen.contains("6 of 7") and screen.contains("Following 'boat'")
+  expect followed_by_w(edit app, 2) == ["lift", "lift"]
+}
+
+test "w leaves a row held, and stays on its word once none is wrong" {
+  var app = App.new(:lane, 42)
+  expect screen_of(edit app, Press.right_arrow.bytes.repeat(2) + "j ").contains("Following 'shoes'")
+  expect followed_by_w(edit app, 1) == ["trouble"] and screen_of(edit app, "").contains("↕ A")
+
+  expect screen_of(edit app, down).contains("Solved unaided!")
+  expect app.game.timeline == [1, 0, 2].map(at => app.game.puzzle.dealt[at])
+  expect followed_by_w(edit app, 1) == ["trouble"]
 }
 
 test "a winning order is announced" {
@@ -395,6 +422,7 @@ table Press   | bytes: Str {
   capital_g   | "G"
   t           | "t"
   r           | "r"
+  w           | "w"
 }
 
 // A plain model of the keys, written from README.md and NOTES.md. It doesn't use Game.
@@ -414,6 +442,16 @@ fn Player.is_counted(self) -> Bool { @is_challenge and @result is none }
 
 fn Player.is_untried(self) -> Bool {
   @is_counted() and @rows != @puzzle.dealt and not @trials.has(@rows)
+}
+
+// The positions of the words that don't end up as the later glossary spells them.
+fn Player.wrong_words(self) -> List<Int> {
+  var wrong = List<Int>()
+  for at, entry in @puzzle.entries {
+    if entry.origin.after(@rows) != entry.target { wrong.push(at) }
+  }
+
+  wrong
 }
 
 fn Player.run(edit self) {
@@ -443,6 +481,10 @@ fn Player.press(edit self, press: Press) {
     :end | :capital_g => @go_toward(@rows.size)
     :left_arrow | :h => @followed = if @followed == 0 { last_word } else { @followed - 1 }
     :right_arrow | :l => @followed = if @followed == last_word { 0 } else { @followed + 1 }
+    :w => if not @is_untried() {
+      wrong = @wrong_words()
+      @followed = wrong.first_where(at => at > @followed) else wrong.first() else @followed
+    }
     :enter | :space => if @step > 0 { @is_holding = not @is_holding }
     :r => {}
     :t => if not @puzzle.is_solved_by(@rows) {
