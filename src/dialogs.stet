@@ -18,24 +18,24 @@ const keys = [
   ("↑ ↓  or k j", "step the whole vocabulary through time"),
   ("Space, Enter", "pick up a row, move it with ↑ ↓, and put it down"),
   ("← →  or h l", "follow another word from start to finish"),
+  ("w", "follow the next word that's marked wrong (✗)"),
   ("Home, End", "go to the first or the last step (also g and G)"),
   ("t", "take a tip, which puts one row in its real place"),
   ("n", "choose a new puzzle"),
-  ("r", "in a challenge, run your order"),
-  ("b", "in a challenge, open the notebook of tried orders"),
+  ("r, b", "in a challenge, run your order, or open the notebook"),
 ]
 
 // This comes after the keys, so that a window of 24 rows opens on all that she needs to begin.
 const details = """
   Chances shows how this step's change to a word affects the cards still to come. +E-CDG means that the word now fits card E, which it didn't before, and no longer fits C, D or G.
 
-  Practice shows every result at once. A challenge hides an order's results until you run it with r, and only a run can win. Each new order that you run is one trial. The deal is free, and so is going back to an order that you've tried, by hand or from the notebook. A tip runs your order first, and doesn't run the one that it makes.
+  Practice shows every result at once. A challenge hides an order's results until you run it with r, and only a run can win. Each new order that you run is one trial. The deal is free, and so is going back to an order that you've tried, by hand or from the notebook. A tip runs your order first, and doesn't run the one that it makes. In an untried order, w does nothing.
 
   Win a challenge in one trial for ★★★, or in two or three for ★★. More trials, or any tip, earn ★. In the list of levels, c switches the next puzzle between practice and challenge.
   """
 
 // The height of the instructions, with their box, when all of them are shown.
-const help_rows = 38
+const help_rows = 39
 
 // The notebook's box, its line of keys, and the blank row above that.
 const fixed_notebook_rows = 4

@@ -249,9 +249,10 @@ test "the instructions offer to scroll just when their end is out of sight" {
 
 test "the instructions open on every key, and go on to explain chances and challenges" {
   expect screen_after("?").contains(each("choose a new puzzle", "run your order", "the notebook"))
+  expect dialog_lines(screen_after("?")).has("w follow the next word that's marked wrong (✗)")
 
   whole = dialog_lines(screen_after("?", (80, 60))).join(" ")
-  for topic in ["+E-CDG means", "is one trial", "★★★", "c switches"] {
+  for topic in ["+E-CDG means", "is one trial", "w does nothing", "★★★", "c switches"] {
     expect whole.contains(topic)
   }
 
