@@ -395,6 +395,15 @@ test "q quits from every screen" {
   expect session.has_quit()
 }
 
+fn expect_win_just_when_all_ticked(screen: Str, game: Game) {
+  if game.is_untried() {
+    expect screen.contains("Not tried yet.")
+    expect not screen.contains("Solved") and not screen.contains("✗")
+  } else {
+    expect screen.contains("Solved") == not screen.contains("✗")
+  }
+}
+
 test "after any keys, the win is announced just when every word is ticked" (choices: List<u8>) {
   var app = sample_app(), session = ui.Session.new((80, 24))
   _ = render(edit session, edit app)
@@ -402,8 +411,15 @@ test "after any keys, the win is announced just when every word is ticked" (choi
     events = session.active_events()
     session.send_event(events[choice % events.size])
     screen = render(edit session, edit app).text()
-    if app.dialog is none { expect screen.contains("Solved") == not screen.contains("✗") }
+    if app.dialog is none { expect_win_just_when_all_ticked(screen, app.game) }
   }
+}
+
+test "keys can lead from practice to an untried order, which has neither a cross nor a win" {
+  var app = sample_app()
+  screen = screen_of(edit app, "nc\r{down} {down}")
+  expect app.game.is_untried()
+  expect_win_just_when_all_ticked(screen, app.game)
 }
 
 table Press   | bytes: Str {
