@@ -7,29 +7,11 @@ import ./generator { Level }
 import ./history { Event }
 import ./printing { dotted, printed }
 import ./screens {
-  dialog_lines, down, escape, expect_whole_list, followed_by_w, has_line, level_rows, render,
-  screen_of, type_keys, up,
+  dialog_lines, down, escape, expect_whole_list, followed_by_w, has_line, level_rows, order_on,
+  render, screen_of, timeline_lines, type_keys, up,
 }
 
 const not_tried = "Not tried yet. Press r to run this order."
-
-// The timeline's lines on the screen, from the earlier glossary on.
-fn timeline_lines(screen: Str) -> List<Str> {
-  lines = screen.lines()
-  top = lines.find_where(line => line.contains("Earlier glossary")) else panic("no timeline")
-  end = lines.find_where(line => line.contains("Ends up as")) else panic("no glossary")
-  lines[top..end].filter(line => not line.is_blank())
-}
-
-// The order on the screen, with a tip's marks, as in "C✓ A lift B".
-fn order_on(screen: Str) -> Text {
-  timeline_lines(screen)[1..]
-    .map(line => {
-      letter = line.words().first_where(word => word is not "▸" | "↕") else panic("it isn't blank")
-      if letter.starts_with("*") { line.split('\'').list()[1] } else { letter }
-    })
-    .join(" ")
-}
 
 // What the followed word's column has at each step.
 fn story_on(screen: Str) -> List<Text> {

@@ -2,6 +2,8 @@
 import sockets { FakeSignals }
 import system { FakeEnv, FakeLog, FakeStdin, FakeStdout }
 import unix { FakeTerminal }
+import extra/tui
+import ./screens { down, escape, has_line, order_on }
 
 with Env = FakeEnv.new(),
   Log = FakeLog.new(),
@@ -58,4 +60,44 @@ test "play is practice, unless an option asks for a challenge" {
 test "a level that doesn't exist is refused" {
   Env.arguments = ["--level", each("0", "8")]
   expect main() == 2 and Log.lines.any(line => line.contains("--level must be 1 to 7"))
+}
+
+const ctrl_c = "\x03"
+const leave_full_screen = "\x1b[?1049l"
+
+// Runs the program, and sends it each of these at once, with a gap between them. Returns its last
+// screen, or none if the keys made it quit.
+fn play(arguments: Str, bursts: [Str], gap: Duration = 200ms) -> tui.Frame? {
+  Env.arguments = arguments.words().map(word => "{word}")
+  Stdout.out = []
+  Stdin.scheduled = []
+  for at, burst in bursts { Stdin.after(1s + gap * at, burst) }
+  Stdin.after(3s + gap * bursts.size, ctrl_c)
+  if main() == 0 { return none }
+
+  end = Stdout.out.find_bytes(leave_full_screen) else panic("the screen wasn't put back")
+  var pane = tui.Pane.new(Terminal.columns, Terminal.rows, 0)
+  _ = pane.push(Stdout.out[..end])
+  pane.frame(0)
+}
+
+fn screen_after(arguments: Str, bursts: [Str]) -> Text {
+  play(arguments, bursts)?.text() else panic("it quit")
+}
+
+const docks_challenge = "--level 4 --puzzle 83 --challenge"
+
+test "Esc leaves the list of levels, even with keys right behind it" {
+  run_as_written()
+  screen = screen_after(docks_challenge, [" ", "j jrn", "{escape}{down} "])
+  expect screen.contains("puzzle 83") and order_on(screen) == "B A C D E lift"
+  expect screen.contains("↕ C") and screen.contains("1 of 7") and screen.contains("Trials: 1")
+  expect not screen.contains("╭")
+}
+
+test "Esc leaves the notebook, even with keys right behind it" {
+  run_as_written()
+  screen = screen_after(docks_challenge, [" ", "j jr j b", "{escape}k "])
+  expect order_on(screen) == "B C A D E lift" and screen.contains("↕ C")
+  expect screen.contains("Not tried yet") and has_line(screen, "Trials: 1")
 }

@@ -30,6 +30,24 @@ pub fn has_line(screen: Str, line: Str) -> Bool {
   screen.lines().any(shown => shown.words().list().join(" ") == line)
 }
 
+// The timeline's lines on the screen, from the earlier glossary on.
+pub fn timeline_lines(screen: Str) -> List<Str> {
+  lines = screen.lines()
+  top = lines.find_where(line => line.contains("Earlier glossary")) else panic("no timeline")
+  end = lines.find_where(line => line.contains("Ends up as")) else panic("no glossary")
+  lines[top..end].filter(line => not line.is_blank())
+}
+
+// The order on the screen, with a tip's marks, as in "C✓ A lift B".
+pub fn order_on(screen: Str) -> Text {
+  timeline_lines(screen)[1..]
+    .map(line => {
+      letter = line.words().first_where(word => word is not "▸" | "↕") else panic("it isn't blank")
+      if letter.starts_with("*") { line.split('\'').list()[1] } else { letter }
+    })
+    .join(" ")
+}
+
 // Presses w this many times, and returns the word that the screen follows after each.
 pub fn followed_by_w(edit app: App, presses: Size) -> List<Text> {
   List.filled_by(presses, _ => {

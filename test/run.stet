@@ -1,7 +1,7 @@
 // Types into the built program, PROGRAM, on a terminal of its own, and checks what it draws.
 import exec
 import net
-import settings
+import system
 import tasks
 import extra/tui
 
@@ -13,8 +13,8 @@ fn wait_for(terminal: net.Conn, edit screen: tui.Pane, text: Str) {
   }
 }
 
-fn main() {
-  program = settings.program("PROGRAM") else panic("PROGRAM isn't set")
+fn start(level: Int, puzzle: u32) -> exec.Child {
+  program = Env.get("PROGRAM") else panic("PROGRAM isn't set")
   options = exec.Start {
     input: :terminal,
     output: :terminal,
@@ -23,7 +23,13 @@ fn main() {
     input_permit: exec.any_input(),
   }
 
-  :started(child) = exec.start(program, options) else panic("it didn't start")
+  command: exec.Command = "{program} --level {level} --puzzle {puzzle}"
+  :started(child) = exec.start(command, options) else panic("it didn't start")
+  child
+}
+
+fn play_both_kinds() {
+  child = start(1, u32(Random.below(100_000)))
   terminal = Exec.stream(child, :input) else panic("it has no terminal")
   var screen = tui.Pane.new(80, 24, 0)
   wait_for(terminal, edit screen, "How to play")
@@ -49,4 +55,27 @@ fn main() {
   // Read to the end, since it can't end while the terminal's buffer is full.
   while tasks.limit_waits(10s, () => terminal.next()) is not none {}
   if not exec.wait_for_end(child) is :exited(0) { panic("it didn't end cleanly") }
+}
+
+// Level 7, puzzle 2692162000 takes over a second to make, so these keys wait and are read together.
+fn type_while_a_puzzle_is_made() {
+  child = start(6, 2692161999)
+  terminal = Exec.stream(child, :input) else panic("it has no terminal")
+  var screen = tui.Pane.new(80, 24, 0)
+  wait_for(terminal, edit screen, "How to play")
+  terminal.add(" nj".bytes)
+  wait_for(terminal, edit screen, "New puzzle")
+  for key in ["\r", "n", "\x1b", "j", " "] {
+    terminal.add(key.bytes)
+    _ = tasks.sleep(150ms)
+  }
+
+  wait_for(terminal, edit screen, "↕ A")
+  wait_for(terminal, edit screen, "Level 7: The Whole City, puzzle 2692162000")
+  _ = take child
+}
+
+fn main() {
+  play_both_kinds()
+  type_while_a_puzzle_is_made()
 }
