@@ -1,9 +1,10 @@
 // These tests run the real main on a fake terminal. Time is simulated, so waiting takes no time.
+import random
 import sockets { FakeSignals }
 import system { FakeEnv, FakeLog, FakeStdin, FakeStdout }
 import unix { FakeTerminal }
 import extra/tui
-import ./screens { down, escape, has_line, order_on }
+import ./screens { down, escape, has_line, order_on, up }
 
 with Env = FakeEnv.new(),
   Log = FakeLog.new(),
@@ -100,4 +101,53 @@ test "Esc leaves the notebook, even with keys right behind it" {
   screen = screen_after(docks_challenge, [" ", "j jr j b", "{escape}k "])
   expect order_on(screen) == "B C A D E lift" and screen.contains("↕ C")
   expect screen.contains("Not tried yet") and has_line(screen, "Trials: 1")
+}
+
+const typed_keys = [
+  escape,
+  up,
+  down,
+  "\x1b[C",
+  "\x1b[H",
+  "\x1b[F",
+  "\x1b[6~",
+  "\r",
+  "\t",
+  " ",
+  "j",
+  "k",
+  "g",
+  "r",
+  "t",
+  "w",
+  "b",
+  "n",
+  "c",
+  "?",
+  "q",
+  "y",
+  "Y",
+]
+
+// The window is short, so that the instructions scroll and the levels that are slow to make are
+// refused.
+fn expect_same_at_any_speed(keys: [Str]) {
+  Terminal.rows = 17
+  arguments = "--puzzle 291 --challenge"
+  slowly = play(arguments, keys)?.runs()
+  for gap in [0ms, 20ms] { expect play(arguments, keys, gap)?.runs() == slowly }
+}
+
+test "on every screen, Esc and the key after it do the same at any speed" {
+  run_as_written()
+  set_time_limit(120s)
+  keys: List<Str> = [" ", "j jr j", each("", "?", "n", "b"), escape, each(typed_keys)]
+  expect_same_at_any_speed(keys)
+}
+
+test "any keys do the same at any speed" {
+  run_as_written()
+  set_time_limit(120s)
+  var rng = random.new(each(0..100))
+  expect_same_at_any_speed(List.filled_by(40, _ => typed_keys[rng.below(typed_keys.size)]))
 }
