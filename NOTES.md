@@ -1,9 +1,9 @@
 # Notes
 
 ## Open question
-- What should w do in a challenge's untried order? Its ticket says that it works in challenges, but
-  there it would give away which words are wrong, for free, against rule 10. For now it does nothing
-  until the order is run. It could instead go to the very next word, as → does.
+- Can rule 14 hold for Esc and then `[` or `O`? Neither is a key of the game, but a terminal begins an
+  arrow with those same bytes, and the two can't be told apart. For now, if one comes within 50 ms of
+  Esc, both are lost, and the next key may be too.
 
 ## Rules that must always hold
 1. A card changes every word that it fits and that's in the city at the time, and never a word that
@@ -26,6 +26,7 @@
 12. Challenges change nothing in practice. It hides nothing, counts no trials and earns no stars.
 13. Pressing w changes nothing but which word I'm following. My order, step, held row, trials, tips
     and stars stay as they were.
+14. The same keys do the same things, however fast I type them.
 
 ## Other rules
 - The player is told which words are late, and how each was spelled when it joined. She only has to
@@ -61,5 +62,6 @@
 - Nothing is saved, so the ticks and stars last only until she quits.
 - While a level that doesn't fit the window is highlighted, the list says what it needs, and Enter
   and Space do nothing. A refusal uses up no puzzle number, and leaves her play and ticks alone.
+- Alt and a key counts as Esc and then that key, since a terminal sends them alike.
 - In a window that's too small, only q works. In one that fits the board but not the instructions,
   they scroll by ↑ ↓, or k j.

@@ -8,6 +8,7 @@ import terminal
 import extra/term_ui as ui
 import ./app { App }
 import ./generator { Level }
+import ./keyboard
 import ./view
 
 type LevelNumber = Int where 1 <= it <= Level.all.size
@@ -28,9 +29,7 @@ const time_to_stop = 5s
 // Takes over the terminal, runs the view until it ends, and then puts the terminal back.
 fn run_on_screen(edit app: App) -> ui.Ending {
   (ending, received) = terminal.full_screen(time_to_stop, screen => with ScreenIo = screen.io() {
-    // The game is played by keys alone, so the mouse is left free to select text.
-    options = ui.Options { uses_mouse: false }
-    ui.run(edit app, options, (edit draft, edit provider) => with ui.View = edit provider {
+    ui.run(edit app, keyboard.options, (edit draft, edit provider) => with ui.View = edit provider {
       view.show(edit draft)
     })
   })

@@ -3,6 +3,7 @@ import extra/term_ui as ui
 import extra/tui
 import ./app { App }
 import ./generator { Level }
+import ./keyboard
 import ./view
 
 pub const up = "\x1b[A"
@@ -16,7 +17,7 @@ pub fn render(edit session: ui.Session, edit app: App) -> tui.Frame {
 // Returns the text on the screen after these keys are typed.
 pub fn type_keys(edit session: ui.Session, edit app: App, keys: Str) -> Text {
   _ = render(edit session, edit app)
-  session.send_keys(keys)
+  session.send_keys(keys, keyboard.options.uses_alt)
   render(edit session, edit app).text()
 }
 
