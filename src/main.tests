@@ -151,3 +151,10 @@ test "any keys do the same at any speed" {
   var rng = random.new(each(0..100))
   expect_same_at_any_speed(List.filled_by(40, _ => typed_keys[rng.below(typed_keys.size)]))
 }
+
+test "on every screen, Enter counts if the terminal was in line mode, and made it a line feed" {
+  run_as_written()
+  opener = each("", "?", "nk", "bk")
+  expect screen_after(docks_challenge, [" j jr", opener, "\n"])
+    == screen_after(docks_challenge, [" j jr", opener, "\r"])
+}

@@ -75,7 +75,18 @@ fn type_while_a_puzzle_is_made() {
   _ = take child
 }
 
+// Until its first puzzle is made, the program leaves the terminal in line mode.
+fn type_before_the_first_screen() {
+  child = start(7, 2692162000)
+  terminal = Exec.stream(child, :input) else panic("it has no terminal")
+  var screen = tui.Pane.new(80, 24, 0)
+  terminal.add("\rj\r".bytes)
+  wait_for(terminal, edit screen, "↕ A")
+  _ = take child
+}
+
 fn main() {
   play_both_kinds()
+  type_before_the_first_screen()
   type_while_a_puzzle_is_made()
 }
