@@ -62,6 +62,7 @@
 - Nothing is saved, so the ticks and stars last only until she quits.
 - While a level that doesn't fit the window is highlighted, the list says what it needs, and Enter
   and Space do nothing. A refusal uses up no puzzle number, and leaves her play and ticks alone.
-- Alt and a key counts as Esc and then that key, since a terminal sends them alike.
+- Alt and a key counts as Esc and then that key, since a terminal sends them alike. For the same
+  reason, Ctrl-J counts as Enter.
 - In a window that's too small, only q works. In one that fits the board but not the instructions,
   they scroll by ↑ ↓, or k j.

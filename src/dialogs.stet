@@ -4,6 +4,7 @@ import extra/tui { Style }
 import ./app { App }
 import ./game { Game, Kind }
 import ./generator { Level }
+import ./keyboard { is_either_pressed, is_space_or_enter_pressed }
 import ./layout
 
 const story = """
@@ -64,8 +65,7 @@ fn help(edit app: App, window_rows: Size) {
     if ui.is_pressed(:char('k')) { ui.scroll_by("instructions", -1) }
     if ui.is_pressed(:char('j')) { ui.scroll_by("instructions", 1) }
 
-    closers: List<tui.Key> = [:char(' '), :enter, :escape, :char('?')]
-    if closers.any(key => ui.is_pressed(key)) { app.dialog = none }
+    if is_space_or_enter_pressed() or is_either_pressed(:escape, :char('?')) { app.dialog = none }
     if ui.is_pressed(:char('q')) { ui.quit() }
   })
 }
@@ -110,7 +110,7 @@ fn levels(edit app: App, highlighted: Level, kind: Kind, window_rows: Size) {
     })
 
     ui.label(" ↑↓ choose  Enter start  Esc back to this puzzle", style: muted)
-    if ui.is_pressed(:enter) or ui.is_pressed(:char(' ')) { app.start(level, kind, window_rows) }
+    if is_space_or_enter_pressed() { app.start(level, kind, window_rows) }
     if ui.is_pressed(:escape) { app.dialog = none }
     if ui.is_pressed(:char('q')) { ui.quit() }
   })
@@ -146,7 +146,7 @@ fn notebook(edit app: App, highlighted: Size, window_rows: Size) {
 
     ui.label("")
     ui.label(" ↑↓ choose  Enter bring back  Esc close  q quit", style: muted)
-    if ui.is_pressed(:enter) or ui.is_pressed(:char(' ')) {
+    if is_space_or_enter_pressed() {
       app.game.bring_back(number)
       app.dialog = none
     }

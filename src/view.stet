@@ -1,11 +1,12 @@
 // The screen as a whole, and what each key does.
 import extra/term_ui as ui
-import extra/tui { Key, Style }
+import extra/tui { Style }
 import ./app { App }
 import ./board
 import ./dialogs
 import ./game { Game }
 import ./history { Card }
+import ./keyboard { is_either_pressed, is_space_or_enter_pressed }
 import ./layout { keys_rows, status_rows }
 
 // This runs again after every key, so the state is changed only inside a handler.
@@ -48,15 +49,13 @@ fn play(edit app: App) {
   if is_either_pressed(:left, :char('h')) { app.game.follow_another(-1) }
   if is_either_pressed(:right, :char('l')) { app.game.follow_another(1) }
   if ui.is_pressed(:char('w')) { app.game.follow_next_wrong() }
-  if is_either_pressed(:char(' '), :enter) { app.game.pick_up_or_put_down() }
+  if is_space_or_enter_pressed() { app.game.pick_up_or_put_down() }
   if ui.is_pressed(:char('r')) { app.game.run() }
   if ui.is_pressed(:char('t')) { app.game.take_tip() }
   if ui.is_pressed(:char('b')) { app.open_notebook() }
   if ui.is_pressed(:char('n')) { app.open_levels() }
   if ui.is_pressed(:char('?')) { app.dialog = :help }
 }
-
-fn is_either_pressed(key: Key, other: Key) -> Bool { ui.is_pressed(key) or ui.is_pressed(other) }
 
 fn status(game: Game) {
   summary = if game.is_untried() {
