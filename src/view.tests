@@ -282,6 +282,19 @@ test "a win offers the next level, and is remembered" {
   expect screen.contains("✓ 1  Lantern Lane") and not screen.contains("✓ 2")
 }
 
+test "a win in practice keeps its tick while she explores, but not its offer of the next level" {
+  var app = App.new(:lane, 42), session = ui.Session.new((80, 24))
+  expect type_keys(edit session, edit app, each("j j", "t")).contains("Solved")
+  expect type_keys(edit session, edit app, "gjj j ").contains("1 of 5")
+
+  list = type_keys(edit session, edit app, "n")
+  expect dialog_lines(list).has("✓ 1 Lantern Lane 3 cards")
+  expect ui.highlighted_text(render(edit session, edit app)).contains("✓ 1  Lantern Lane")
+
+  expect type_keys(edit session, edit app, "\r").contains("Level 1: Lantern Lane, puzzle 43")
+  expect dialog_lines(type_keys(edit session, edit app, "n")).has("✓ 1 Lantern Lane 3 cards")
+}
+
 test "a win lasts only while its order does, and so does its tick" {
   expect screen_after(winning_keys + "gjl").contains("Solved")
   spoiled = winning_keys + " k"
