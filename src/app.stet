@@ -26,8 +26,9 @@ pub fn App.new(level: Level, seed: u32, kind: Kind = :practice) -> App {
 pub fn App.has_solved(self, level: Level) -> Bool {
   claim if @game.counts_trials() { result == @solved.has(level) }
   claim if level == @level and @game.score is not none { result }
+  claim if level == @level and (@game.is_won() or @game.has_been_won()) { result }
 
-  @solved.has(level) or (level == @level and (@game.score is not none or @game.is_won()))
+  @solved.has(level) or (level == @level and @game.has_been_won())
 }
 
 pub fn App.best_stars(self, level: Level) -> Stars {

@@ -48,6 +48,8 @@ pub type Game {
   // Nothing but a run, or the one that a tip begins with, costs a trial or wins a challenge.
   claim every method except [run, take_tip] { @notebook == old @notebook and @score == old @score }
   claim every method except [take_tip] { @tips_taken == old @tips_taken }
+  // A win is hers at once and for good, and only an order that wins gives her one.
+  claim every method { @has_been_won() == ((old self).has_been_won() or @is_won()) }
   // Nothing is counted in practice, and a challenge's result is fixed at the win.
   claim every method {
     if old @kind == :practice or old @score is not none {
@@ -141,6 +143,8 @@ pub fn Game.is_won(self) -> Bool {
 
   not @counts_trials() and @puzzle.is_solved_by(@timeline)
 }
+
+pub fn Game.has_been_won(self) -> Bool { @score is not none or @is_won() }
 
 // The event at the current step, or none at the earlier glossary.
 pub fn Game.current_event(self) -> read Event? { @timeline.get(@step - 1) }
