@@ -27,6 +27,7 @@
 13. Pressing w changes nothing but which word I'm following. My order, step, held row, trials, tips
     and stars stay as they were.
 14. The same keys do the same things, however fast I type them.
+15. Once I've won at a level, it stays ticked until I quit.
 
 ## Other rules
 - The player is told which words are late, and how each was spelled when it joined. She only has to
@@ -56,8 +57,7 @@
 - Opening the notebook and leaving it by Esc doesn't put down a held row.
 - A tip follows the real history, even if another move would win at once. So it may move a row that
   would have suited another winning order.
-- A new puzzle has the next number, and replaces the one in play. Practice ticks a level if its
-  puzzle was won when she left it. A won challenge ticks it at once, and for good.
+- A new puzzle has the next number, and replaces the one in play.
 - The list of levels opens on the kind of play that she's in, so Esc forgets a switch made by c.
 - Nothing is saved, so the ticks and stars last only until she quits.
 - While a level that doesn't fit the window is highlighted, the list says what it needs, and Enter

@@ -22,11 +22,11 @@ pub fn App.new(level: Level, seed: u32, kind: Kind = :practice) -> App {
   App { level, seed, game: Game.new(generator.generate(level, seed), kind) }
 }
 
-// A challenge's tick outlasts its winning order.
+// A tick outlasts its winning order.
 pub fn App.has_solved(self, level: Level) -> Bool {
   claim if @game.counts_trials() { result == @solved.has(level) }
   claim if level == @level and @game.score is not none { result }
-  claim if level == @level and (@game.is_won() or @game.has_been_won()) { result }
+  claim if level == @level and @game.has_been_won() { result }
 
   @solved.has(level) or (level == @level and @game.has_been_won())
 }

@@ -12,7 +12,8 @@ pub type Kind = practice | challenge
 // whole story is shown. Tips have told her the first `revealed` events of the real history.
 //
 // In a challenge, `notebook` has the orders that she has tried, oldest first, and `score` is set
-// when one of them wins.
+// when one of them wins. `has_left_a_win` is set once she has carried a row out of an order that
+// won.
 pub type Game {
   pub readonly puzzle: Puzzle,
   pub readonly kind: Kind,
@@ -24,6 +25,7 @@ pub type Game {
   revealed: Size = 0,
   pub readonly notebook: List<List<Event>>,
   pub readonly score: Score? = none,
+  has_left_a_win: Bool = false,
 }
   // No card or late word is ever lost or doubled.
   claim is_permutation(@timeline, @puzzle.history)
@@ -50,6 +52,7 @@ pub type Game {
   claim every method except [take_tip] { @tips_taken == old @tips_taken }
   // A win is hers at once and for good, and only an order that wins gives her one.
   claim every method { @has_been_won() == ((old self).has_been_won() or @is_won()) }
+  claim not (@has_left_a_win and @kind is :challenge and @score is none)
   // Nothing is counted in practice, and a challenge's result is fixed at the win.
   claim every method {
     if old @kind == :practice or old @score is not none {
@@ -120,6 +123,7 @@ pub fn Game.new(take puzzle: Puzzle, kind: Kind = :practice) -> Game {
   claim result.puzzle == old puzzle and result.timeline == result.puzzle.dealt
   claim not reproduces(result.timeline, result.puzzle.entries)
   claim result.kind == kind and result.trials() == 0 and result.tips_taken == 0
+  claim not result.has_been_won()
 
   Game { kind, timeline: puzzle.dealt, notebook: [puzzle.dealt], puzzle }
 }
@@ -144,7 +148,12 @@ pub fn Game.is_won(self) -> Bool {
   not @counts_trials() and @puzzle.is_solved_by(@timeline)
 }
 
-pub fn Game.has_been_won(self) -> Bool { @score is not none or @is_won() }
+pub fn Game.has_been_won(self) -> Bool {
+  claim if @is_won() or @score is not none { result }
+  claim if @counts_trials() { not result }
+
+  @score is not none or @has_left_a_win or @is_won()
+}
 
 // The event at the current step, or none at the earlier glossary.
 pub fn Game.current_event(self) -> read Event? { @timeline.get(@step - 1) }
@@ -181,6 +190,7 @@ pub fn Game.move(edit self, direction: Direction) {
   if not first <= next <= @timeline.size { return }
 
   if @is_holding {
+    if @is_won() { @has_left_a_win = true }
     @timeline.swap(@step - 1, next - 1)
 
     // She lets go at a win, so that one key too many can't spoil it.

@@ -295,11 +295,11 @@ test "a win in practice keeps its tick while she explores, but not its offer of 
   expect dialog_lines(type_keys(edit session, edit app, "n")).has("✓ 1 Lantern Lane 3 cards")
 }
 
-test "a win lasts only while its order does, and so does its tick" {
+test "a win is announced only while its order wins, but its tick stays" {
   expect screen_after(winning_keys + "gjl").contains("Solved")
   spoiled = winning_keys + " k"
   expect not screen_after(spoiled).contains("Solved")
-  expect not screen_after(spoiled + each("n", "n\rn")).contains("✓ 1")
+  expect screen_after(spoiled + each("n", "n\rn")).contains("✓ 1")
   expect screen_after(winning_keys + each("n", "n\rn\rn")).contains("✓ 1")
 }
 
