@@ -1,7 +1,10 @@
 // The questions that come before a key that would cost her something.
+import random { Rng }
 import extra/term_ui as ui
 import ./app { App }
-import ./screens { escape, has_line, order_on, render, type_keys }
+import ./game { Kind }
+import ./generator { Level }
+import ./screens { down, escape, has_line, level_rows, order_on, render, type_keys, up }
 
 fn is_asking(screen: Str) -> Bool { screen.contains("Press y to go ahead") }
 
@@ -48,4 +51,107 @@ test "a puzzle that she has won is left with no question, but q asks about its t
   next = type_keys(edit session, edit app, "n\r")
   expect next.contains("puzzle 43") and not is_asking(next)
   expect is_asking(type_keys(edit session, edit app, "q")) and not session.has_quit()
+}
+
+// Only levels 1 to 3 fit this window, and the instructions scroll in it.
+const short_window = (80, 18)
+
+const keys_for_no = [
+  "n",
+  "q",
+  "t",
+  "r",
+  "j",
+  "k",
+  "c",
+  "b",
+  "Y",
+  "é",
+  " ",
+  "\r",
+  escape,
+  up,
+  down,
+  "\x1b[C",
+  "\x1b[D",
+]
+
+// What she has won, as someone who watched her play would know it.
+data Wins { has_won_this: Bool = false, levels: Set<Level> = Set() }
+
+fn starts_a_puzzle(key: Str, app: App) -> Bool {
+  key is "\r" | " "
+    and app.dialog is some(:levels(level, _))
+    and level_rows[Int(level)] <= short_window.1
+}
+
+// When to ask, written from README.md.
+fn should_ask(key: Str, app: App, wins: Wins) -> Bool {
+  game = app.game
+  is_under_way = not wins.has_won_this
+    and (game.timeline != game.puzzle.dealt or game.notebook.size > 1 or game.tips_taken > 0)
+  if key == "q" { return is_under_way or not wins.levels.is_empty() }
+
+  starts_a_puzzle(key, app) and is_under_way
+}
+
+// Presses a key. If she's asked, she says no, and may then press it again and say yes. Returns
+// whether the key went ahead.
+fn press(edit session: ui.Session, edit app: App, key: Str, wins: Wins, edit rng: Rng) -> Bool {
+  (before, frame) = (copy app, render(edit session, edit app))
+  is_asked = is_asking(type_keys(edit session, edit app, key))
+  expect is_asked == should_ask(key, before, wins)
+  if not is_asked { return true }
+
+  _ = type_keys(edit session, edit app, keys_for_no[rng.below(keys_for_no.size)])
+  expect app == before and not session.has_quit()
+  expect render(edit session, edit app).runs() == frame.runs()
+  if rng.below(2) == 0 { return false }
+
+  expect not is_asking(type_keys(edit session, edit app, "{key}y"))
+  true
+}
+
+test "whatever she presses, she's asked just when she'd lose something, and no changes nothing" {
+  set_time_limit(120s)
+  seed = u32(each(0..40))
+  var app = App.new(Level.all[seed % 3], seed, each(Kind.all))
+  var session = ui.Session.new(short_window), rng = random.new(seed), wins = Wins {}
+  keys = [
+    "j",
+    "j",
+    "k",
+    down,
+    up,
+    " ",
+    " ",
+    "\r",
+    escape,
+    "G",
+    "r",
+    "t",
+    "b",
+    "n",
+    "c",
+    "?",
+    "q",
+    "y",
+  ]
+  for _ in 0..150 {
+    (key, before) = (keys[rng.below(keys.size)], copy app)
+    went_ahead = press(edit session, edit app, key, wins, edit rng)
+    expect session.has_quit() == (went_ahead and key == "q")
+    expect (app.seed != before.seed) == (went_ahead and starts_a_puzzle(key, before))
+
+    // The test goes on as if she hadn't quit.
+    if session.has_quit() { (app, session) = (copy before, ui.Session.new(short_window)) }
+
+    if app.seed != before.seed { wins.has_won_this = false }
+    if app.game.is_won() {
+      wins.has_won_this = true
+      wins.levels.add(app.level)
+    }
+
+    expect Level.all.all(level => app.has_solved(level) == wins.levels.has(level))
+  }
 }
