@@ -28,6 +28,7 @@
     and stars stay as they were.
 14. The same keys do the same things, however fast I type them.
 15. Once I've won at a level, it stays ticked until I quit.
+16. Being asked and saying no changes nothing, and tells me nothing about an untried order.
 
 ## Other rules
 - The player is told which words are late, and how each was spelled when it joined. She only has to
@@ -62,7 +63,11 @@
 - Nothing is saved, so the ticks and stars last only until she quits.
 - While a level that doesn't fit the window is highlighted, the list says what it needs, and Enter
   and Space do nothing. A refusal uses up no puzzle number, and leaves her play and ticks alone.
+- At a question, only a small y goes ahead. Y, a digit, Tab or any other key means no, except that
+  Ctrl-C, Ctrl-L and Ctrl-Z still quit, redraw and suspend.
+- If the window becomes too short for the chosen level while she's being asked, y only takes her back
+  to the list, which says what that level needs.
 - Alt and a key counts as Esc and then that key, since a terminal sends them alike. For the same
   reason, Ctrl-J counts as Enter.
-- In a window that's too small, only q works. In one that fits the board but not the instructions,
-  they scroll by ↑ ↓, or k j.
+- In a window that's too small, only q works, and an open question waits for it to grow. In one
+  that fits the board but not the instructions, they scroll by ↑ ↓, or k j.

@@ -7,6 +7,9 @@ import ./score { Stars }
 // `levels` and `notebook` hold the line that's highlighted. The kind is for the next puzzle.
 pub type Dialog = help | levels(Level, Kind) | notebook(Size)
 
+// Something that would cost her, and waits for her yes. It's asked on top of any dialog.
+pub type Question = quit | start(Level, Kind)
+
 // `solved` has the levels at which she has won and moved on, since the program started, and `stars`
 // has the best of her challenges among those wins.
 pub type App {
@@ -14,6 +17,8 @@ pub type App {
   pub readonly seed: u32,
   pub game: Game,
   pub dialog: Dialog? = none,
+  pub readonly question: Question? = none,
+  pub readonly has_quit: Bool = false,
   solved: Set<Level> = Set(),
   stars: Map<Level, Stars> = Map(),
 }
@@ -30,6 +35,8 @@ pub fn App.has_solved(self, level: Level) -> Bool {
 
   @solved.has(level) or (level == @level and @game.has_been_won())
 }
+
+pub fn App.has_ticks(self) -> Bool { Level.all.any(level => @has_solved(level)) }
 
 pub fn App.best_stars(self, level: Level) -> Stars {
   earlier = @stars.get(level) else 0
@@ -50,9 +57,52 @@ pub fn App.open_notebook(edit self) {
   if @game.kind is :challenge { @dialog = :notebook(@game.trials()) }
 }
 
+pub fn App.request_quit(edit self) {
+  // She's asked just when she has something to lose, and asking changes nothing else.
+  claim if @game.is_under_way() or any level: Level { @has_solved(level) } {
+    identical(self, App { ..old self, question: :quit })
+  } else {
+    @has_quit and @question == old @question
+  }
+
+  if @game.is_under_way() or @has_ticks() { @question = :quit } else { @has_quit = true }
+}
+
+// A level that's too tall for the window is refused with no question.
+pub fn App.request_start(edit self, level: Level, kind: Kind, window_rows: Size) {
+  claim if window_rows < layout.rows_for_level(level) {
+    identical(self, old self)
+  } else if (old self).game.is_under_way() {
+    identical(self, App { ..old self, question: :start(level, kind) })
+  } else {
+    @level == level and @seed == (old @seed) +% 1 and @game.kind == kind and @question is none
+  }
+
+  if @game.is_under_way() and layout.rows_for_level(level) <= window_rows {
+    @question = :start(level, kind)
+  } else {
+    @start(level, kind, window_rows)
+  }
+}
+
+// The window may have shrunk since she was asked.
+pub fn App.say_yes(edit self, window_rows: Size) {
+  match @question.take() {
+    none => {}
+    some(:quit) => @has_quit = true
+    some(:start(level, kind)) => @start(level, kind, window_rows)
+  }
+}
+
+pub fn App.say_no(edit self) {
+  claim identical(self, App { ..old self, question: none })
+
+  @question = none
+}
+
 // Leaves this puzzle for the one with the next number, which wraps around. A level that's too tall
 // for the window is refused.
-pub fn App.start(edit self, level: Level, kind: Kind, window_rows: Size) {
+fn App.start(edit self, level: Level, kind: Kind, window_rows: Size) {
   claim if layout.rows_for_level(level) <= window_rows {
     @level == level
       and @seed == (old @seed) +% 1

@@ -180,7 +180,7 @@ test "the board takes no keys behind the notebook, and Esc changes nothing" {
 
 test "q quits from the notebook" {
   var app = after_two_trials(), session = ui.Session.new((80, 24))
-  _ = type_keys(edit session, edit app, "bq")
+  _ = type_keys(edit session, edit app, "bqy")
   expect session.has_quit()
 }
 
@@ -271,7 +271,7 @@ test "the winning order earns its tick, its stars and the next level only once i
   expect offered_level(edit app) == "1 Lantern Lane 3 cards" and honors(edit app).is_empty()
 
   var quitter = copy app
-  expect screen_of(edit quitter, "n\r").contains("Level 1: Lantern Lane, puzzle 43")
+  expect screen_of(edit quitter, "n\ry").contains("Level 1: Lantern Lane, puzzle 43")
   expect honors(edit quitter).is_empty()
 
   expect screen_of(edit app, "r").contains("Solved in 1 trial! ★★★")

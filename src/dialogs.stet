@@ -66,7 +66,7 @@ fn help(edit app: App, window_rows: Size) {
     if ui.is_pressed(:char('j')) { ui.scroll_by("instructions", 1) }
 
     if is_space_or_enter_pressed() or is_either_pressed(:escape, :char('?')) { app.dialog = none }
-    if ui.is_pressed(:char('q')) { ui.quit() }
+    if ui.is_pressed(:char('q')) { app.request_quit() }
   })
 }
 
@@ -110,9 +110,9 @@ fn levels(edit app: App, highlighted: Level, kind: Kind, window_rows: Size) {
     })
 
     ui.label(" ↑↓ choose  Enter start  Esc back to this puzzle", style: muted)
-    if is_space_or_enter_pressed() { app.start(level, kind, window_rows) }
+    if is_space_or_enter_pressed() { app.request_start(level, kind, window_rows) }
     if ui.is_pressed(:escape) { app.dialog = none }
-    if ui.is_pressed(:char('q')) { ui.quit() }
+    if ui.is_pressed(:char('q')) { app.request_quit() }
   })
 }
 
@@ -152,7 +152,7 @@ fn notebook(edit app: App, highlighted: Size, window_rows: Size) {
     }
 
     if ui.is_pressed(:escape) { app.dialog = none }
-    if ui.is_pressed(:char('q')) { ui.quit() }
+    if ui.is_pressed(:char('q')) { app.request_quit() }
   })
 }
 

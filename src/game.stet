@@ -155,6 +155,14 @@ pub fn Game.has_been_won(self) -> Bool {
   @score is not none or @has_left_a_win or @is_won()
 }
 
+// Tells whether leaving the puzzle would cost her some work.
+pub fn Game.is_under_way(self) -> Bool {
+  // It gives away nothing about an order that she hasn't run.
+  claim if @is_untried() { result }
+
+  not @has_been_won() and (@timeline != @puzzle.dealt or @trials() > 0 or @tips_taken > 0)
+}
+
 // The event at the current step, or none at the earlier glossary.
 pub fn Game.current_event(self) -> read Event? { @timeline.get(@step - 1) }
 

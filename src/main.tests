@@ -141,7 +141,7 @@ fn expect_same_at_any_speed(keys: [Str]) {
 test "on every screen, Esc and the key after it do the same at any speed" {
   run_as_written()
   set_time_limit(120s)
-  keys: List<Str> = [" ", "j jr j", each("", "?", "n", "b"), escape, each(typed_keys)]
+  keys: List<Str> = [" ", "j jr j", each("", "?", "n", "b", "q"), escape, each(typed_keys)]
   expect_same_at_any_speed(keys)
 }
 
@@ -157,4 +157,13 @@ test "on every screen, Enter counts if the terminal was in line mode, and made i
   opener = each("", "?", "nk", "bk")
   expect screen_after(docks_challenge, [" j jr", opener, "\n"])
     == screen_after(docks_challenge, [" j jr", opener, "\r"])
+}
+
+test "q and y quit with status 0, and Ctrl-C quits without asking or answering" {
+  run_as_written()
+  (keys, status) = each(("qy", u8(0)), (ctrl_c, u8(130)), ("q{ctrl_c}", u8(130)))
+  Env.arguments = ["--level", "4", "--puzzle", "83", "--challenge"]
+  Stdin.after(1s, " j jr")
+  Stdin.after(2s, keys)
+  expect main() == status and Terminal.mode is :normal
 }

@@ -4,7 +4,10 @@ import extra/term_ui as ui
 import ./app { App }
 import ./game { Kind }
 import ./generator { Level }
-import ./screens { down, escape, has_line, level_rows, order_on, render, type_keys, up }
+import ./rude_spellings { rude_spellings }
+import ./screens {
+  dialog_lines, down, escape, has_line, level_rows, order_on, render, screen_of, type_keys, up,
+}
 
 fn is_asking(screen: Str) -> Bool { screen.contains("Press y to go ahead") }
 
@@ -53,6 +56,71 @@ test "a puzzle that she has won is left with no question, but q asks about its t
   expect is_asking(type_keys(edit session, edit app, "q")) and not session.has_quit()
 }
 
+// In level 1, puzzle 42: how she comes to each question, and what it then says.
+const costs: List<(Kind, Str, Str)> = [
+  (:practice, "jj jq", "You'd lose this puzzle's order."),
+  (:practice, "jj j?q", "You'd lose this puzzle's order."),
+  (:practice, "jj jn\r", "You'd lose this puzzle's order."),
+  (:practice, "j jq", "You'd lose your ticks."),
+  (:challenge, "jj jrbq", "You'd lose this puzzle's order and notebook."),
+  (:challenge, "jj jn ", "You'd lose this puzzle's order and notebook."),
+  (:challenge, "j jrnq", "You'd lose your ticks and stars."),
+  (
+    :challenge,
+    "j jrnk\rj jq",
+    "You'd lose this puzzle's order and notebook, and your ticks and stars.",
+  ),
+]
+
+test "each question says what she'd lose, and fits every window that fits the board" {
+  (kind, keys, cost) = each(costs)
+  var app = App.new(:lane, 42, kind)
+  screen = screen_of(edit app, keys, (each(80, 81, 132), each(15..=25)))
+
+  // A dialog below the question may begin higher up.
+  top = screen.find_bytes(if keys.ends_with("q") { "╭ Quit?" } else { "╭ Start a new puzzle?" })
+    else panic("it didn't ask")
+  line_start = screen[..top].find_last('\n') else 0
+  words = dialog_lines(screen[line_start..]).filter(line => not line.is_empty()).join(" ")
+  expect words == "{cost} Press y to go ahead, or any other key to go back."
+  for rude in rude_spellings { expect not words.contains(rude) }
+}
+
+test "no leaves the instructions, the list and the notebook just as they were" {
+  set_time_limit(120s)
+  var app = App.new(:docks, 83, :challenge), session = ui.Session.new((80, 20))
+  _ = type_keys(edit session, edit app, "j Grk kkk" + each("", "?jjjjj", "nkkc", "bk"))
+  (before, frame) = (copy app, render(edit session, edit app))
+  expect is_asking(type_keys(edit session, edit app, "q"))
+
+  _ = type_keys(edit session, edit app, each(keys_for_no))
+  expect app == before and render(edit session, edit app).runs() == frame.runs()
+  expect not session.has_quit()
+}
+
+test "in a window that's too small, q quits at once, and no other key answers a question" {
+  var app = App.new(:docks, 83, :challenge), session = ui.Session.new((80, 24))
+  _ = type_keys(edit session, edit app, "j jr" + each("", "b", "q", "n\r"))
+  before = copy app
+  session.resize(each((79, 24), (80, 19)))
+  _ = type_keys(edit session, edit app, "yn")
+  expect app == before and not session.has_quit()
+
+  _ = type_keys(edit session, edit app, "q")
+  expect session.has_quit()
+}
+
+test "yes doesn't start a level that the window has become too short for" {
+  var app = App.new(:docks, 83), session = ui.Session.new((80, 24))
+  _ = type_keys(edit session, edit app, "j jnj")
+  before = copy app
+  expect is_asking(type_keys(edit session, edit app, "\r"))
+
+  session.resize((80, 21))
+  expect type_keys(edit session, edit app, "y").contains("Level 5 needs a window of 80 by 22.")
+  expect app == before
+}
+
 // Only levels 1 to 3 fit this window, and the instructions scroll in it.
 const short_window = (80, 18)
 
@@ -67,6 +135,8 @@ const keys_for_no = [
   "b",
   "Y",
   "é",
+  "?",
+  "\t",
   " ",
   "\r",
   escape,

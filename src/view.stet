@@ -8,6 +8,7 @@ import ./game { Game }
 import ./history { Card }
 import ./keyboard { is_either_pressed, is_space_or_enter_pressed }
 import ./layout { keys_rows, status_rows }
+import ./questions
 
 // This runs again after every key, so the state is changed only inside a handler.
 pub fn show(edit app: App) {
@@ -17,14 +18,16 @@ pub fn show(edit app: App) {
       ui.text(
         "Please make the window at least {layout.columns} by {needed_rows}, or press q to quit."
       )
+      if ui.is_pressed(:char('q')) { ui.quit() }
     } else {
       // The instructions fill most of the screen, and scraps of the board would only clutter them.
       if app.dialog != :help { play(edit app) }
       dialogs.show(edit app, rows)
+      questions.show(edit app, rows)
     }
   })
 
-  if ui.is_pressed(:char('q')) { ui.quit() }
+  if app.has_quit { ui.quit() }
 }
 
 fn play(edit app: App) {
@@ -55,6 +58,7 @@ fn play(edit app: App) {
   if ui.is_pressed(:char('b')) { app.open_notebook() }
   if ui.is_pressed(:char('n')) { app.open_levels() }
   if ui.is_pressed(:char('?')) { app.dialog = :help }
+  if ui.is_pressed(:char('q')) { app.request_quit() }
 }
 
 fn status(game: Game) {

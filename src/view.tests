@@ -335,7 +335,7 @@ test "a level that's too tall is refused, and can be started once the window has
   session.resize((80, 22))
   grown = type_keys(edit session, edit app, "")
   expect grown.contains("New puzzle") and not grown.contains("needs a window")
-  expect type_keys(edit session, edit app, "\r").contains("Level 5: Theater Row, puzzle 83")
+  expect type_keys(edit session, edit app, "\ry").contains("Level 5: Theater Row, puzzle 83")
 }
 
 test "in the shortest window, a refusal keeps the whole list in sight and uses up no number" {
@@ -369,7 +369,8 @@ test "in any window, a level that fits is started, and any other leaves her play
   play_so_far = each("", "tlj j", winning_keys)
   list = type_keys(edit session, edit app, play_so_far + keys_to_highlight(level))
   before = copy app
-  screen = type_keys(edit session, edit app, each("\r", " "))
+  is_asked = play_so_far == "tlj j" and rows >= level_rows[Int(level)]
+  screen = type_keys(edit session, edit app, each("\r", " ") + if is_asked { "y" } else { "" })
   expect_started_if_it_fits(level, rows, before, app, screen)
   expect list.contains("needs a window") == (rows < level_rows[Int(level)])
 }
@@ -390,7 +391,7 @@ test "a level is judged by the window as it is at the key, even if that hasn't b
 test "whatever she presses between resizes, no key takes away a board that she could see" {
   set_time_limit(120s)
   var app = sample_app(), session = ui.Session.new((80, 14)), rng = random.new(each(0..5))
-  keys = Press.all.map(press => press.bytes) + ["n", "n", "n", "?", escape]
+  keys = Press.all.map(press => press.bytes) + ["n", "n", "n", "?", escape, "\ry", " y"]
   for _ in 0..10 {
     session.resize((80, 14 + rng.below(11)))
     was_too_small = type_keys(edit session, edit app, "").contains("Please make the window")
@@ -424,7 +425,9 @@ test "after any keys, the win is announced just when every word is ticked" (choi
     events = session.active_events()
     session.send_event(events[choice % events.size])
     screen = render(edit session, edit app).text()
-    if app.dialog is none { expect_win_just_when_all_ticked(screen, app.game) }
+    if app.dialog is none and app.question is none {
+      expect_win_just_when_all_ticked(screen, app.game)
+    }
   }
 }
 

@@ -51,6 +51,8 @@ fn play_both_kinds() {
   terminal.add("b".bytes)
   wait_for(terminal, edit screen, "0  A B C D E F G")
   terminal.add("q".bytes)
+  wait_for(terminal, edit screen, "You'd lose your ticks and stars.")
+  terminal.add("y".bytes)
 
   // Read to the end, since it can't end while the terminal's buffer is full.
   while tasks.limit_waits(10s, () => terminal.next()) is not none {}
