@@ -47,6 +47,30 @@ test "the list of levels asks before it replaces a puzzle that's under way" {
   expect not is_asking(next)
 }
 
+test "t asks before a challenge's first tip, in the same words whether or not her order wins" {
+  var app = App.new(:lane, 42, :challenge)
+  dealt = screen_of(edit app, "t")
+  expect is_asking(dealt) and dealt.contains("A tip limits this challenge to ★.")
+
+  board = screen_of(edit app, "r")
+  expect order_on(board) == "A B C" and board.contains("Trials: 0") and not is_asking(board)
+
+  right = screen_of(edit app, "j j t")
+  expect dialog_lines(right) == dialog_lines(dealt) and has_line(right, "Trials: 0")
+  expect screen_of(edit app, "y").contains("Solved in 1 trial! ★★★")
+}
+
+test "y takes the tip, and the next one isn't asked about" {
+  var app = App.new(:lane, 42, :challenge)
+  expect is_asking(screen_of(edit app, "t"))
+
+  tipped = screen_of(edit app, "y")
+  expect order_on(tipped) == "B✓ A C" and tipped.contains("Not tried yet")
+
+  won = screen_of(edit app, "t")
+  expect won.contains("Solved in 1 trial with 1 tip! ★ ") and not is_asking(won)
+}
+
 test "a puzzle that she has won is left with no question, but q asks about its tick" {
   var app = App.new(:lane, 42), session = ui.Session.new((80, 24))
   expect order_on(type_keys(edit session, edit app, "j j j ")) == "B C A"
