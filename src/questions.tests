@@ -179,12 +179,17 @@ fn starts_a_puzzle(key: Str, app: App) -> Bool {
     and level_rows[Int(level)] <= short_window.1
 }
 
+fn can_earn_more_stars(app: App, wins: Wins) -> Bool {
+  app.game.kind is :challenge and not wins.has_won_this and app.game.tips_taken == 0
+}
+
 // When to ask, written from README.md.
 fn should_ask(key: Str, app: App, wins: Wins) -> Bool {
   game = app.game
   is_under_way = not wins.has_won_this
     and (game.timeline != game.puzzle.dealt or game.notebook.size > 1 or game.tips_taken > 0)
   if key == "q" { return is_under_way or not wins.levels.is_empty() }
+  if key == "t" { return app.dialog is none and can_earn_more_stars(app, wins) }
 
   starts_a_puzzle(key, app) and is_under_way
 }
@@ -195,7 +200,10 @@ fn press(edit session: ui.Session, edit app: App, key: Str, wins: Wins, edit rng
   (before, frame) = (copy app, render(edit session, edit app))
   is_asked = is_asking(type_keys(edit session, edit app, key))
   expect is_asked == should_ask(key, before, wins)
-  if not is_asked { return true }
+  if not is_asked {
+    if can_earn_more_stars(before, wins) { expect app.game.tips_taken == 0 }
+    return true
+  }
 
   _ = type_keys(edit session, edit app, keys_for_no[rng.below(keys_for_no.size)])
   expect app == before and not session.has_quit()
