@@ -8,7 +8,7 @@ import ./score { Stars }
 pub type Dialog = help | levels(Level, Kind) | notebook(Size)
 
 // Something that would cost her, and waits for her yes. It's asked on top of any dialog.
-pub type Question = quit | start(Level, Kind)
+pub type Question = quit | start(Level, Kind) | tip
 
 // `solved` has the levels at which she has won and moved on, since the program started, and `stars`
 // has the best of her challenges among those wins.
@@ -85,12 +85,24 @@ pub fn App.request_start(edit self, level: Level, kind: Kind, window_rows: Size)
   }
 }
 
+// She's asked before the tip runs her order, so the question doesn't tell her whether that wins.
+pub fn App.request_tip(edit self) {
+  claim if (old self).game.counts_trials() and (old self).game.tips_taken == 0 {
+    identical(self, App { ..old self, question: :tip })
+  } else {
+    @question == old @question
+  }
+
+  if @game.counts_trials() and @game.tips_taken == 0 { @question = :tip } else { @game.take_tip() }
+}
+
 // The window may have shrunk since she was asked.
 pub fn App.say_yes(edit self, window_rows: Size) {
   match @question.take() {
     none => {}
     some(:quit) => @has_quit = true
     some(:start(level, kind)) => @start(level, kind, window_rows)
+    some(:tip) => @game.take_tip()
   }
 }
 

@@ -62,7 +62,7 @@ test "the winning order hasn't won until it's run" {
   screen = screen_of(edit app, "jj k")
   expect screen.contains("↕ B") and screen.contains(not_tried) and not screen.contains("Solved")
 
-  won = screen_of(edit app, each("r", "t"))
+  won = screen_of(edit app, each("r", "ty"))
   expect has_line(won, "Solved in 1 trial! ★★★ Press n for more. Trials: 1")
 }
 
@@ -90,7 +90,7 @@ test "three trials earn two stars, and four earn one" {
 
 test "a tip marks its row and leaves the new order untried, and any tip earns one star" {
   var app = App.new(:lane, 291, :challenge)
-  first = screen_of(edit app, "t")
+  first = screen_of(edit app, "ty")
   expect order_on(first) == "C✓ A B" and first.contains(not_tried) and has_line(first, "Trials: 0")
 
   var quicker = copy app
@@ -288,7 +288,7 @@ test "a level keeps its tick and its best stars, whatever she does next" {
   next = screen_of(edit app, "n\r")
   expect next.contains("Level 4: The Docks, puzzle 84") and next.contains("Trials: 0")
   expect honors(edit app) == best
-  expect screen_of(edit app, "tttttt").contains("tips! ★ Press n") and honors(edit app) == best
+  expect screen_of(edit app, "tyttttt").contains("tips! ★ Press n") and honors(edit app) == best
   expect screen_of(edit app, "nkc\rttttt").contains("Solved with") and honors(edit app) == best
 }
 
@@ -298,7 +298,7 @@ test "practice earns no stars, and a better challenge raises them" {
   _ = screen_of(edit app, "tttttttt")
   expect honors(edit app) == [line]
 
-  _ = screen_of(edit app, "nc\rttttttttt")
+  _ = screen_of(edit app, "nc\rtytttttttt")
   expect honors(edit app) == ["{line} ★"]
 
   _ = screen_of(edit app, "n\r")
@@ -363,7 +363,7 @@ test "w gives away nothing about an untried order, right or wrong, whichever wor
   var app = App.new(:lane, 291, :challenge)
 
   // These reach every order but the deal: with a row held, with none, and by tips.
-  screen = screen_of(edit app, each("j j", "j jj ", "G k ", "t", "tt") + "l".repeat(each(0..5)))
+  screen = screen_of(edit app, each("j j", "j jj ", "G k ", "ty", "tyt") + "l".repeat(each(0..5)))
   before = copy app
   expect screen.contains(not_tried)
   expect screen_of(edit app, "w") == screen and app == before

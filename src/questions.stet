@@ -10,6 +10,7 @@ pub fn show(edit app: App, window_rows: Size) {
   (title, cost) = match question {
     :quit => ("Quit?", "You'd lose {lost_by_quitting(app)}.")
     :start(_, _) => ("Start a new puzzle?", "You'd lose {work_in_play(app)}.")
+    :tip => ("Take a tip?", "A tip limits this challenge to ★.")
   }
 
   ui.dialog("question", title, width: :fixed(60), () => {

@@ -88,6 +88,7 @@ const costs: List<(Kind, Str, Str)> = [
   (:practice, "j jq", "You'd lose your ticks."),
   (:challenge, "jj jrbq", "You'd lose this puzzle's order and notebook."),
   (:challenge, "jj jn ", "You'd lose this puzzle's order and notebook."),
+  (:challenge, "t", "A tip limits this challenge to ★."),
   (:challenge, "j jrnq", "You'd lose your ticks and stars."),
   (
     :challenge,
@@ -101,13 +102,27 @@ test "each question says what she'd lose, and fits every window that fits the bo
   var app = App.new(:lane, 42, kind)
   screen = screen_of(edit app, keys, (each(80, 81, 132), each(15..=25)))
 
-  // A dialog below the question may begin higher up.
-  top = screen.find_bytes(if keys.ends_with("q") { "╭ Quit?" } else { "╭ Start a new puzzle?" })
-    else panic("it didn't ask")
-  line_start = screen[..top].find_last('\n') else 0
-  words = dialog_lines(screen[line_start..]).filter(line => not line.is_empty()).join(" ")
+  // The top of a dialog below the question may be higher up. Only a question's title ends in ?.
+  lines = screen.lines()
+  top = lines.find_where(line => line.contains("? ─")) else panic("it didn't ask")
+  words = dialog_lines(lines[top..].join("\n")).filter(line => not line.is_empty()).join(" ")
   expect words == "{cost} Press y to go ahead, or any other key to go back."
   for rude in rude_spellings { expect not words.contains(rude) }
+}
+
+// At level 1, this is all of the screen but the timeline, which is above any dialog.
+fn below_timeline(screen: Str) -> Text { screen.lines()[7..].join("\n") }
+
+test "being asked and saying no looks the same in every untried order, right or wrong" {
+  var app = App.new(:lane, 291, :challenge), right = App.new(:lane, 291, :challenge)
+  _ = screen_of(edit app, each("j j ", "j jj ", "G k ", "G kk ") + "g")
+  _ = screen_of(edit right, "G kk j j g")
+  expect right.game.timeline == right.game.puzzle.history
+
+  for keys in each(["q", "n"], ["t", "r"], ["n\r", "\r"]) {
+    expect below_timeline(screen_of(edit app, keys)) == below_timeline(screen_of(edit right, keys))
+    expect app.game.is_untried() and right.game.is_untried()
+  }
 }
 
 test "no leaves the instructions, the list and the notebook just as they were" {

@@ -54,7 +54,7 @@ fn play(edit app: App) {
   if ui.is_pressed(:char('w')) { app.game.follow_next_wrong() }
   if is_space_or_enter_pressed() { app.game.pick_up_or_put_down() }
   if ui.is_pressed(:char('r')) { app.game.run() }
-  if ui.is_pressed(:char('t')) { app.game.take_tip() }
+  if ui.is_pressed(:char('t')) { app.request_tip() }
   if ui.is_pressed(:char('b')) { app.open_notebook() }
   if ui.is_pressed(:char('n')) { app.open_levels() }
   if ui.is_pressed(:char('?')) { app.dialog = :help }

@@ -676,6 +676,7 @@ test "a challenge and its notebook follow the model too, before the win and afte
     } else {
       press = if is_taking_tips { Press.t } else { presses[rng.below(presses.size)] }
       session.send_keys(press.bytes)
+      if press is :t and player.is_counted() and player.tips.is_empty() { session.send_keys("y") }
       player.press(press)
     }
 

@@ -45,6 +45,8 @@ fn play_both_kinds() {
   terminal.add("nc\r".bytes)
   wait_for(terminal, edit screen, "Trials: 0")
   terminal.add("t".bytes)
+  wait_for(terminal, edit screen, "A tip limits this challenge to ★.")
+  terminal.add("y".bytes)
   wait_for(terminal, edit screen, "Not tried yet.")
   terminal.add("tttttttt".bytes)
   wait_for(terminal, edit screen, "Solved in")
