@@ -68,6 +68,6 @@
 - If the window becomes too short for the chosen level while she's being asked, y only takes her back
   to the list, which says what that level needs.
 - Alt and a key counts as Esc and then that key, since a terminal sends them alike. For the same
-  reason, Ctrl-J counts as Enter.
+  reason, Ctrl-J counts as Enter: that's how Enter arrives before the first screen is drawn.
 - In a window that's too small, only q works, and an open question waits for it to grow. In one
   that fits the board but not the instructions, they scroll by ↑ ↓, or k j.

@@ -59,7 +59,7 @@ pub fn App.open_notebook(edit self) {
 
 pub fn App.request_quit(edit self) {
   // She's asked just when she has something to lose, and asking changes nothing else.
-  claim if @game.is_under_way() or any level: Level { @has_solved(level) } {
+  claim if (old self).game.is_under_way() or any level: Level { (old self).has_solved(level) } {
     identical(self, App { ..old self, question: :quit })
   } else {
     @has_quit and @question == old @question

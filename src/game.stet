@@ -52,7 +52,7 @@ pub type Game {
   claim every method except [take_tip] { @tips_taken == old @tips_taken }
   // A win is hers at once and for good, and only an order that wins gives her one.
   claim every method { @has_been_won() == ((old self).has_been_won() or @is_won()) }
-  claim not (@has_left_a_win and @kind is :challenge and @score is none)
+  claim if @has_left_a_win { @kind is :practice or @score is not none }
   // Nothing is counted in practice, and a challenge's result is fixed at the win.
   claim every method {
     if old @kind == :practice or old @score is not none {
@@ -148,6 +148,7 @@ pub fn Game.is_won(self) -> Bool {
   not @counts_trials() and @puzzle.is_solved_by(@timeline)
 }
 
+// This stays true while she explores, and `is_won` doesn't.
 pub fn Game.has_been_won(self) -> Bool {
   claim if @is_won() or @score is not none { result }
   claim if @counts_trials() { not result }

@@ -141,12 +141,13 @@ test "in a window that's too small, q quits at once, and no other key answers a 
   var app = App.new(:docks, 83, :challenge), session = ui.Session.new((80, 24))
   _ = type_keys(edit session, edit app, "j jr" + each("", "b", "q", "n\r"))
   before = copy app
-  session.resize(each((79, 24), (80, 19)))
-  _ = type_keys(edit session, edit app, "yn")
-  expect app == before and not session.has_quit()
+  session.resize(each((79, 24), (80, 19), (1, 1), (0, 0)))
 
-  _ = type_keys(edit session, edit app, "q")
-  expect session.has_quit()
+  // The keys come before the new size has been drawn.
+  keys = each("yn", "q", "ynq")
+  session.send_keys(keys)
+  _ = render(edit session, edit app)
+  expect app == before and session.has_quit() == keys.ends_with("q")
 }
 
 test "yes doesn't start a level that the window has become too short for" {
