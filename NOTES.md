@@ -1,10 +1,5 @@
 # Notes
 
-## Open question
-- Can rule 14 hold for Esc and then `[` or `O`? Neither is a key of the game, but a terminal begins an
-  arrow with those same bytes, and the two can't be told apart. For now, if one comes within 50 ms of
-  Esc, both are lost, and the next key may be too.
-
 ## Rules that must always hold
 1. A card changes every word that it fits and that's in the city at the time, and never a word that
    joins later.
@@ -26,7 +21,8 @@
 12. Challenges change nothing in practice. It hides nothing, counts no trials and earns no stars.
 13. Pressing w changes nothing but which word I'm following. My order, step, held row, trials, tips
     and stars stay as they were.
-14. The same keys do the same things, however fast I type them.
+14. The same keys do the same things, however fast I type them. The one exception is Esc with `[` or
+    `O` right behind it.
 15. Once I've won at a level, it stays ticked until I quit.
 16. Being asked and saying no changes nothing, and tells me nothing about an untried order.
 
