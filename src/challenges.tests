@@ -5,10 +5,11 @@ import extra/tui
 import ./app { App }
 import ./generator { Level }
 import ./history { Event }
+import ./keystrokes { down, end, enter, escape, send_keys, up }
 import ./printing { dotted, printed }
 import ./screens {
-  dialog_lines, down, escape, expect_whole_list, followed_by_w, has_line, level_rows, order_on,
-  render, screen_of, timeline_lines, type_keys, up,
+  dialog_lines, expect_whole_list, followed_by_w, has_line, level_rows, order_on, render, screen_of,
+  timeline_lines, type_keys,
 }
 
 const not_tried = "Not tried yet. Press r to run this order."
@@ -68,13 +69,13 @@ test "the winning order hasn't won until it's run" {
 
 test "End carries a row past a win in a challenge, but not in practice" {
   var app = App.new(:lane, 42, :challenge), practice = App.new(:lane, 42)
-  carried = screen_of(edit app, "j \x1b[F")
+  carried = screen_of(edit app, "j {end}")
   expect order_on(carried) == "B C A" and carried.contains("↕ A")
 
   tried = screen_of(edit app, "r")
   expect tried.contains("▸ A") and tried.contains("1 of 5") and tried.contains("Trials: 1")
 
-  stopped = screen_of(edit practice, "j \x1b[F")
+  stopped = screen_of(edit practice, "j {end}")
   expect order_on(stopped) == "B A C" and stopped.contains("Solved unaided!")
 }
 
@@ -129,10 +130,10 @@ test "untried orders, right or wrong, look alike at every step, even in their co
   for _ in 0..8 {
     if order != puzzle.dealt {
       arrange(edit app, order)
-      session.send_keys("g")
+      send_keys(edit session, "g")
       for _ in 0..=order.size {
         expect below_timeline(render(edit session, edit app)) == below_timeline(when_right)
-        session.send_keys("j")
+        send_keys(edit session, "j")
       }
 
       // Following each word in turn brings her back to the first.
@@ -141,7 +142,7 @@ test "untried orders, right or wrong, look alike at every step, even in their co
         var story = List.filled(order.size + 1, Text())
         story[start] = dotted(entry.origin.word)
         expect story_on(type_keys(edit session, edit app, "")) == story
-        session.send_keys("l")
+        send_keys(edit session, "l")
       }
     }
 
@@ -164,7 +165,7 @@ test "the notebook lists the tried orders, and brings one back for free" {
   expect dialog_lines(screen)
     == ["0 A B C 0 of 5", "1 B A C 1 of 5", "2 B C A 3 of 5", "", notebook_keys]
 
-  back = screen_of(edit app, each(up, "k", "jk", "kkkj", "kk{down}") + each("\r", " "))
+  back = screen_of(edit app, each(up, "k", "jk", "kkkj", "kk{down}") + each(enter, " "))
   expect order_on(back) == "B A C" and back.contains("1 of 5") and back.contains("Trials: 2")
   expect back.contains("▸ A") and back.contains("Following 'gossip'")
   expect screen_of(edit app, "r") == back
@@ -202,7 +203,7 @@ test "after a win, nothing is hidden or counted, and the notebook leads back to 
   expect not screen.contains("Solved") and screen_of(edit app, "r") == screen
   expect dialog_lines(screen_of(edit app, "b"))
     == ["0 A B C D E lift 1 of 7", "1 A E D lift B C 7 of 7", "", notebook_keys]
-  expect screen_of(edit app, each("\r", "k\rttttt")).contains("Solved in 1 trial! ★★★")
+  expect screen_of(edit app, each(enter, "k{enter}ttttt")).contains("Solved in 1 trial! ★★★")
 }
 
 test "a challenge needs the window that practice does, and names all of its keys there" {
@@ -234,22 +235,22 @@ test "a notebook that's taller than the window scrolls to every line" {
   expect order_on(board) == orders[30] and board.count("✓") + board.count("✗") == 8
   expect board.contains("q quit") and not board.contains("…")
 
-  session.send_keys("b")
+  send_keys(edit session, "b")
   key = each(up, "k")
   for number in reverse 0..=30 {
     frame = render(edit session, edit app)
     expect ui.highlighted_text(frame).contains("{number}  {orders[number]}  {counts[number]} of 8")
     expect dialog_lines(frame.text()).has(notebook_keys)
-    session.send_keys(key)
+    send_keys(edit session, key)
   }
 
-  expect order_on(type_keys(edit session, edit app, "\r")) == orders[0]
+  expect order_on(type_keys(edit session, edit app, enter)) == orders[0]
 }
 
 // The line that the list of levels opens on. She then goes back to her puzzle.
 fn offered_level(edit app: App) -> Text {
   var session = ui.Session.new((80, 24))
-  session.send_keys("n")
+  send_keys(edit session, "n")
   line = ui.highlighted_text(render(edit session, edit app))
     .lines()
     .filter(it => it.contains("cards"))
@@ -271,7 +272,7 @@ test "the winning order earns its tick, its stars and the next level only once i
   expect offered_level(edit app) == "1 Lantern Lane 3 cards" and honors(edit app).is_empty()
 
   var quitter = copy app
-  expect screen_of(edit quitter, "n\ry").contains("Level 1: Lantern Lane, puzzle 43")
+  expect screen_of(edit quitter, "n{enter}y").contains("Level 1: Lantern Lane, puzzle 43")
   expect honors(edit quitter).is_empty()
 
   expect screen_of(edit app, "r").contains("Solved in 1 trial! ★★★")
@@ -285,11 +286,11 @@ test "a level keeps its tick and its best stars, whatever she does next" {
   _ = run(edit app, "A E D lift B C")
   expect screen_of(edit app, "gjjjj G").contains("6 of 7") and honors(edit app) == best
 
-  next = screen_of(edit app, "n\r")
+  next = screen_of(edit app, "n{enter}")
   expect next.contains("Level 4: The Docks, puzzle 84") and next.contains("Trials: 0")
   expect honors(edit app) == best
   expect screen_of(edit app, "tyttttt").contains("tips! ★ Press n") and honors(edit app) == best
-  expect screen_of(edit app, "nkc\rttttt").contains("Solved with") and honors(edit app) == best
+  expect screen_of(edit app, "nkc{enter}ttttt").contains("Solved with") and honors(edit app) == best
 }
 
 test "practice earns no stars, and a better challenge raises them" {
@@ -298,10 +299,10 @@ test "practice earns no stars, and a better challenge raises them" {
   _ = screen_of(edit app, "tttttttt")
   expect honors(edit app) == [line]
 
-  _ = screen_of(edit app, "nc\rtytttttttt")
+  _ = screen_of(edit app, "nc{enter}tytttttttt")
   expect honors(edit app) == ["{line} ★"]
 
-  _ = screen_of(edit app, "n\r")
+  _ = screen_of(edit app, "n{enter}")
   arrange(edit app, copy app.game.puzzle.history)
   expect screen_of(edit app, "r").contains("Solved in 1 trial! ★★★")
   expect honors(edit app) == ["{line} ★★★"]
@@ -310,18 +311,18 @@ test "practice earns no stars, and a better challenge raises them" {
 test "c switches the kind of the next puzzle, and never of the one in play" {
   var app = App.new(:docks, 82), session = ui.Session.new((80, 20))
   board = type_keys(edit session, edit app, "c")
-  refused = type_keys(edit session, edit app, "nc{down}\r")
+  refused = type_keys(edit session, edit app, "nc{down}{enter}")
   expect refused.contains("Level 5 needs a window") and refused.contains("Next puzzle: challenge")
   expect type_keys(edit session, edit app, escape) == board and not board.contains("Trials")
   expect type_keys(edit session, edit app, "n").contains("Next puzzle: practice")
 
-  started = type_keys(edit session, edit app, each("c\r", "ccc ", "kcj\r"))
+  started = type_keys(edit session, edit app, each("c{enter}", "ccc ", "kcj{enter}"))
   expect started.contains("Level 4: The Docks, puzzle 83")
   expect started.contains("1 of 7") and started.contains("Trials: 0")
   expect type_keys(edit session, edit app, "n").contains("Next puzzle: challenge")
 
   var practice = App.new(:docks, 84)
-  expect type_keys(edit session, edit app, "c\r") == screen_of(edit practice, "", (80, 20))
+  expect type_keys(edit session, edit app, "c{enter}") == screen_of(edit practice, "", (80, 20))
 }
 
 test "the list and a full notebook fit the shortest window, with their keys" {
@@ -330,7 +331,7 @@ test "the list and a full notebook fit the shortest window, with their keys" {
   notebook = dialog_lines(screen_of(edit app, "b", (80, 15)))
   expect notebook[0] == "0 A B C 0 of 5" and notebook[5..] == ["5 C B A 5 of 5", "", notebook_keys]
 
-  list = screen_of(edit app, "\rn", (80, 15))
+  list = screen_of(edit app, "{enter}n", (80, 15))
   expect_whole_list(list)
   expect dialog_lines(list).has("Next puzzle: challenge c switch")
 }
@@ -339,7 +340,7 @@ test "in a window that's too small, a challenge's keys do nothing" {
   var app = after_two_trials()
   _ = screen_of(edit app, " k" + each("", "b", "n"))
   before = copy app
-  _ = screen_of(edit app, each("r", "t", "b", "c", "k", "\r", escape), each((79, 24), (80, 3)))
+  _ = screen_of(edit app, each("r", "t", "b", "c", "k", enter, escape), each((79, 24), (80, 3)))
   expect app == before
 }
 

@@ -4,7 +4,8 @@ import sockets { FakeSignals }
 import system { FakeEnv, FakeLog, FakeStdin, FakeStdout }
 import unix { FakeTerminal }
 import extra/tui
-import ./screens { down, escape, has_line, order_on, up }
+import ./keystrokes { ctrl_c, ctrl_j, down, end, enter, escape, home, page_down, right, tab, up }
+import ./screens { has_line, order_on }
 
 with Env = FakeEnv.new(),
   Log = FakeLog.new(),
@@ -24,7 +25,7 @@ test "q quits, and the terminal is put back" {
 
 test "Ctrl-C isn't a success" {
   run_as_written()
-  Stdin.after(1s, "\x03")
+  Stdin.after(1s, ctrl_c)
   expect main() == 130
 }
 
@@ -63,7 +64,6 @@ test "a level that doesn't exist is refused" {
   expect main() == 2 and Log.lines.any(line => line.contains("--level must be 1 to 7"))
 }
 
-const ctrl_c = "\x03"
 const leave_full_screen = "\x1b[?1049l"
 
 // Runs the program, and sends it each of these at once, with a gap between them. Returns its last
@@ -76,9 +76,9 @@ fn play(arguments: Str, bursts: [Str], gap: Duration = 200ms) -> tui.Frame? {
   Stdin.after(3s + gap * bursts.size, ctrl_c)
   if main() == 0 { return none }
 
-  end = Stdout.out.find_bytes(leave_full_screen) else panic("the screen wasn't put back")
+  drawn = Stdout.out.find_bytes(leave_full_screen) else panic("the screen wasn't put back")
   var pane = tui.Pane.new(Terminal.columns, Terminal.rows, 0)
-  _ = pane.push(Stdout.out[..end])
+  _ = pane.push(Stdout.out[..drawn])
   pane.frame(0)
 }
 
@@ -107,12 +107,12 @@ const typed_keys = [
   escape,
   up,
   down,
-  "\x1b[C",
-  "\x1b[H",
-  "\x1b[F",
-  "\x1b[6~",
-  "\r",
-  "\t",
+  right,
+  home,
+  end,
+  page_down,
+  enter,
+  tab,
   " ",
   "j",
   "k",
@@ -155,8 +155,8 @@ test "any keys do the same at any speed" {
 test "on every screen, Enter counts if the terminal was in line mode, and made it a line feed" {
   run_as_written()
   opener = each("", "?", "nk", "bk")
-  expect screen_after(docks_challenge, [" j jr", opener, "\n"])
-    == screen_after(docks_challenge, [" j jr", opener, "\r"])
+  expect screen_after(docks_challenge, [" j jr", opener, ctrl_j])
+    == screen_after(docks_challenge, [" j jr", opener, enter])
 }
 
 test "q and y quit with status 0, and Ctrl-C quits without asking or answering" {

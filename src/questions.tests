@@ -1,13 +1,9 @@
 // The questions that come before a key that would cost her something.
 import random { Rng }
-import extra/term_ui as ui
-import ./app { App }
 import ./game { Kind }
-import ./generator { Level }
+import ./keystrokes { down, enter, escape, left, right, send_keys, tab, up }
 import ./rude_spellings { rude_spellings }
-import ./screens {
-  dialog_lines, down, escape, has_line, level_rows, order_on, render, screen_of, type_keys, up,
-}
+import ./screens { dialog_lines, has_line, level_rows, order_on, render, screen_of, type_keys }
 
 fn is_asking(screen: Str) -> Bool { screen.contains("Press y to go ahead") }
 
@@ -35,8 +31,8 @@ test "q asks before it throws away a puzzle that's under way" {
 
 test "the list of levels asks before it replaces a puzzle that's under way" {
   var app = App.new(:docks, 83, :challenge), session = ui.Session.new((80, 24))
-  expect is_asking(type_keys(edit session, edit app, "j jrn\r"))
-  expect not is_asking(type_keys(edit session, edit app, "\r"))
+  expect is_asking(type_keys(edit session, edit app, "j jrn{enter}"))
+  expect not is_asking(type_keys(edit session, edit app, enter))
   expect ui.highlighted_text(render(edit session, edit app)).contains("4  The Docks")
 
   board = type_keys(edit session, edit app, escape)
@@ -55,8 +51,8 @@ test "t asks before a challenge's first tip, in the same words whether or not he
   board = screen_of(edit app, "r")
   expect order_on(board) == "A B C" and board.contains("Trials: 0") and not is_asking(board)
 
-  right = screen_of(edit app, "j j t")
-  expect dialog_lines(right) == dialog_lines(dealt) and has_line(right, "Trials: 0")
+  winning = screen_of(edit app, "j j t")
+  expect dialog_lines(winning) == dialog_lines(dealt) and has_line(winning, "Trials: 0")
   expect screen_of(edit app, "y").contains("Solved in 1 trial! ★★★")
 }
 
@@ -75,7 +71,7 @@ test "a puzzle that she has won is left with no question, but q asks about its t
   var app = App.new(:lane, 42), session = ui.Session.new((80, 24))
   expect order_on(type_keys(edit session, edit app, "j j j ")) == "B C A"
 
-  next = type_keys(edit session, edit app, "n\r")
+  next = type_keys(edit session, edit app, "n{enter}")
   expect next.contains("puzzle 43") and not is_asking(next)
   expect is_asking(type_keys(edit session, edit app, "q")) and not session.has_quit()
 }
@@ -84,7 +80,7 @@ test "a puzzle that she has won is left with no question, but q asks about its t
 const costs: List<(Kind, Str, Str)> = [
   (:practice, "jj jq", "You'd lose this puzzle's order."),
   (:practice, "jj j?q", "You'd lose this puzzle's order."),
-  (:practice, "jj jn\r", "You'd lose this puzzle's order."),
+  (:practice, "jj jn{enter}", "You'd lose this puzzle's order."),
   (:practice, "j jq", "You'd lose your ticks."),
   (:challenge, "jj jrbq", "You'd lose this puzzle's order and notebook."),
   (:challenge, "jj jn ", "You'd lose this puzzle's order and notebook."),
@@ -92,7 +88,7 @@ const costs: List<(Kind, Str, Str)> = [
   (:challenge, "j jrnq", "You'd lose your ticks and stars."),
   (
     :challenge,
-    "j jrnk\rj jq",
+    "j jrnk{enter}j jq",
     "You'd lose this puzzle's order and notebook, and your ticks and stars.",
   ),
 ]
@@ -114,14 +110,14 @@ test "each question says what she'd lose, and fits every window that fits the bo
 fn below_timeline(screen: Str) -> Text { screen.lines()[7..].join("\n") }
 
 test "being asked and saying no looks the same in every untried order, right or wrong" {
-  var app = App.new(:lane, 291, :challenge), right = App.new(:lane, 291, :challenge)
+  var app = App.new(:lane, 291, :challenge), winner = App.new(:lane, 291, :challenge)
   _ = screen_of(edit app, each("j j ", "j jj ", "G k ", "G kk ") + "g")
-  _ = screen_of(edit right, "G kk j j g")
-  expect right.game.timeline == right.game.puzzle.history
+  _ = screen_of(edit winner, "G kk j j g")
+  expect winner.game.timeline == winner.game.puzzle.history
 
-  for keys in each(["q", "n"], ["t", "r"], ["n\r", "\r"]) {
-    expect below_timeline(screen_of(edit app, keys)) == below_timeline(screen_of(edit right, keys))
-    expect app.game.is_untried() and right.game.is_untried()
+  for keys in each(["q", "n"], ["t", "r"], ["n{enter}", enter]) {
+    expect below_timeline(screen_of(edit app, keys)) == below_timeline(screen_of(edit winner, keys))
+    expect app.game.is_untried() and winner.game.is_untried()
   }
 }
 
@@ -139,13 +135,13 @@ test "no leaves the instructions, the list and the notebook just as they were" {
 
 test "in a window that's too small, q quits at once, and no other key answers a question" {
   var app = App.new(:docks, 83, :challenge), session = ui.Session.new((80, 24))
-  _ = type_keys(edit session, edit app, "j jr" + each("", "b", "q", "n\r"))
+  _ = type_keys(edit session, edit app, "j jr" + each("", "b", "q", "n{enter}"))
   before = copy app
   session.resize(each((79, 24), (80, 19), (1, 1), (0, 0)))
 
   // The keys come before the new size has been drawn.
   keys = each("yn", "q", "ynq")
-  session.send_keys(keys)
+  send_keys(edit session, keys)
   _ = render(edit session, edit app)
   expect app == before and session.has_quit() == keys.ends_with("q")
 }
@@ -154,7 +150,7 @@ test "yes doesn't start a level that the window has become too short for" {
   var app = App.new(:docks, 83), session = ui.Session.new((80, 24))
   _ = type_keys(edit session, edit app, "j jnj")
   before = copy app
-  expect is_asking(type_keys(edit session, edit app, "\r"))
+  expect is_asking(type_keys(edit session, edit app, enter))
 
   session.resize((80, 21))
   expect type_keys(edit session, edit app, "y").contains("Level 5 needs a window of 80 by 22.")
@@ -176,21 +172,21 @@ const keys_for_no = [
   "Y",
   "é",
   "?",
-  "\t",
+  tab,
   " ",
-  "\r",
+  enter,
   escape,
   up,
   down,
-  "\x1b[C",
-  "\x1b[D",
+  right,
+  left,
 ]
 
 // What she has won, as someone who watched her play would know it.
 data Wins { has_won_this: Bool = false, levels: Set<Level> = Set() }
 
 fn starts_a_puzzle(key: Str, app: App) -> Bool {
-  key is "\r" | " "
+  (key == enter or key == " ")
     and app.dialog is some(:levels(level, _))
     and level_rows[Int(level)] <= short_window.1
 }
@@ -243,7 +239,7 @@ test "whatever she presses, she's asked just when she'd lose something, and no c
     up,
     " ",
     " ",
-    "\r",
+    enter,
     escape,
     "G",
     "r",

@@ -3,12 +3,8 @@ import extra/term_ui as ui
 import extra/tui
 import ./app { App }
 import ./generator { Level }
-import ./keyboard
+import ./keystrokes { send_keys }
 import ./view
-
-pub const up = "\x1b[A"
-pub const escape = "\x1b"
-pub const down = "\x1b[B"
 
 pub fn render(edit session: ui.Session, edit app: App) -> tui.Frame {
   session.render((edit provider) => with ui.View = edit provider { view.show(edit app) })
@@ -17,7 +13,7 @@ pub fn render(edit session: ui.Session, edit app: App) -> tui.Frame {
 // Returns the text on the screen after these keys are typed.
 pub fn type_keys(edit session: ui.Session, edit app: App, keys: Str) -> Text {
   _ = render(edit session, edit app)
-  session.send_keys(keys, keyboard.options.uses_alt)
+  send_keys(edit session, keys)
   render(edit session, edit app).text()
 }
 

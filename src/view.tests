@@ -3,13 +3,14 @@ import ./coining
 import ./deck
 import ./generator { Level }
 import ./history { Event, Origin }
+import ./keystrokes { Press, down, enter, escape, right, send_keys, up }
 import ./printing { dotted, printed }
 import ./puzzle { Puzzle }
 import ./rude_spellings { rude_spellings }
 import ./samples { clip, ending, lisp, origins, sample_puzzle, tram }
 import ./screens {
-  dialog_lines, down, escape, expect_whole_list, followed_by_w, has_line, level_rows, render,
-  screen_of, type_keys, up,
+  dialog_lines, expect_whole_list, followed_by_w, has_line, level_rows, render, screen_of,
+  type_keys,
 }
 import ./words
 
@@ -104,7 +105,7 @@ test "w finds the only wrong word at any step, and stays on it" {
 
 test "w leaves a row held, and stays on its word once none is wrong" {
   var app = App.new(:lane, 42)
-  expect screen_of(edit app, Press.right_arrow.bytes.repeat(2) + "j ").contains("Following 'shoes'")
+  expect screen_of(edit app, right.repeat(2) + "j ").contains("Following 'shoes'")
   expect followed_by_w(edit app, 1) == ["trouble"] and screen_of(edit app, "").contains("↕ A")
 
   expect screen_of(edit app, down).contains("Solved unaided!")
@@ -191,10 +192,10 @@ fn expect_nothing_rude(puzzle: Puzzle) {
     for _ in 0..=puzzle.dealt.size {
       screen = render(edit session, edit app).text().replace("·", "")
       for rude in rude_spellings { expect not screen.contains(rude) }
-      session.send_keys("j")
+      send_keys(edit session, "j")
     }
 
-    session.send_keys("gl")
+    send_keys(edit session, "gl")
   }
 }
 
@@ -269,7 +270,7 @@ test "in any window that's accepted, a dialog shows its way out, and the arrows 
       screen = render(edit session, edit app).text()
       expect screen.contains(way_out)
       seen.extend(dialog_lines(screen))
-      session.send_keys(key)
+      send_keys(edit session, key)
     }
 
     expect whole.all(line => line.is_empty() or seen.has(line))
@@ -277,8 +278,8 @@ test "in any window that's accepted, a dialog shows its way out, and the arrows 
 }
 
 test "a win offers the next level, and is remembered" {
-  expect screen_after(winning_keys + "n\r").contains("Level 2: Fish Market, puzzle 2")
-  screen = screen_after(winning_keys + "n\rn")
+  expect screen_after(winning_keys + "n{enter}").contains("Level 2: Fish Market, puzzle 2")
+  screen = screen_after(winning_keys + "n{enter}n")
   expect screen.contains("✓ 1  Lantern Lane") and not screen.contains("✓ 2")
 }
 
@@ -291,7 +292,7 @@ test "a win in practice keeps its tick while she explores, but not its offer of 
   expect dialog_lines(list).has("✓ 1 Lantern Lane 3 cards")
   expect ui.highlighted_text(render(edit session, edit app)).contains("✓ 1  Lantern Lane")
 
-  expect type_keys(edit session, edit app, "\r").contains("Level 1: Lantern Lane, puzzle 43")
+  expect type_keys(edit session, edit app, enter).contains("Level 1: Lantern Lane, puzzle 43")
   expect dialog_lines(type_keys(edit session, edit app, "n")).has("✓ 1 Lantern Lane 3 cards")
 }
 
@@ -299,19 +300,19 @@ test "a win is announced only while its order wins, but its tick stays" {
   expect screen_after(winning_keys + "gjl").contains("Solved")
   spoiled = winning_keys + " k"
   expect not screen_after(spoiled).contains("Solved")
-  expect screen_after(spoiled + each("n", "n\rn")).contains("✓ 1")
-  expect screen_after(winning_keys + each("n", "n\rn\rn")).contains("✓ 1")
+  expect screen_after(spoiled + each("n", "n{enter}n")).contains("✓ 1")
+  expect screen_after(winning_keys + each("n", "n{enter}n{enter}n")).contains("✓ 1")
 }
 
 test "any level can be chosen, and leaving a puzzle doesn't count as solving it" {
-  expect screen_after("n\r").contains("Level 1: Lantern Lane, puzzle 2")
-  expect screen_after("n{down}jjk\r").contains("Level 3: Central Station, puzzle 2")
-  expect not screen_after("n{down}\rn").contains("✓ 1")
+  expect screen_after("n{enter}").contains("Level 1: Lantern Lane, puzzle 2")
+  expect screen_after("n{down}jjk{enter}").contains("Level 3: Central Station, puzzle 2")
+  expect not screen_after("n{down}{enter}n").contains("✓ 1")
 }
 
 test "the last level and the last puzzle number are followed by another puzzle" {
   var app = App.new(:city, u32.max_value())
-  expect screen_of(edit app, "ttttttttn\r").contains("Level 7: The Whole City, puzzle 0")
+  expect screen_of(edit app, "ttttttttn{enter}").contains("Level 7: The Whole City, puzzle 0")
 }
 
 test "backing out of the levels keeps her work" {
@@ -322,7 +323,7 @@ test "a level that's too tall is refused, and can be started once the window has
   var app = App.new(:docks, 82), session = ui.Session.new((80, 20))
   dealt = copy app.game.puzzle.dealt
   board_before = type_keys(edit session, edit app, "j j ")
-  for keys in ["n{down}", "\r", " "] {
+  for keys in ["n{down}", enter, " "] {
     screen = type_keys(edit session, edit app, keys)
     expect screen.contains("New puzzle") and screen.contains("Level 5 needs a window of 80 by 22.")
   }
@@ -335,7 +336,7 @@ test "a level that's too tall is refused, and can be started once the window has
   session.resize((80, 22))
   grown = type_keys(edit session, edit app, "")
   expect grown.contains("New puzzle") and not grown.contains("needs a window")
-  expect type_keys(edit session, edit app, "\ry").contains("Level 5: Theater Row, puzzle 83")
+  expect type_keys(edit session, edit app, "{enter}y").contains("Level 5: Theater Row, puzzle 83")
 }
 
 test "in the shortest window, a refusal keeps the whole list in sight and uses up no number" {
@@ -343,8 +344,9 @@ test "in the shortest window, a refusal keeps the whole list in sight and uses u
   screen = type_keys(edit session, edit app, "n{down}")
   expect screen.contains("Level 2 needs a window of 80 by 17.")
   expect_whole_list(screen)
-  expect type_keys(edit session, edit app, "\r") == screen
-  expect type_keys(edit session, edit app, "{up}\r").contains("Level 1: Lantern Lane, puzzle 43")
+  expect type_keys(edit session, edit app, enter) == screen
+  expect type_keys(edit session, edit app, "{up}{enter}")
+    .contains("Level 1: Lantern Lane, puzzle 43")
 }
 
 fn keys_to_highlight(level: Level) -> Text { "n" + up.repeat(6) + down.repeat(Int(level)) }
@@ -370,7 +372,7 @@ test "in any window, a level that fits is started, and any other leaves her play
   list = type_keys(edit session, edit app, play_so_far + keys_to_highlight(level))
   before = copy app
   is_asked = play_so_far == "tlj j" and rows >= level_rows[Int(level)]
-  screen = type_keys(edit session, edit app, each("\r", " ") + if is_asked { "y" } else { "" })
+  screen = type_keys(edit session, edit app, each(enter, " ") + if is_asked { "y" } else { "" })
   expect_started_if_it_fits(level, rows, before, app, screen)
   expect list.contains("needs a window") == (rows < level_rows[Int(level)])
 }
@@ -383,7 +385,7 @@ test "a level is judged by the window as it is at the key, even if that hasn't b
   before = copy app
   rows = level_rows[Int(level)] - each(0, 1)
   session.resize((each(80, 81), rows))
-  session.send_keys("\r")
+  send_keys(edit session, enter)
   screen = render(edit session, edit app).text()
   expect_started_if_it_fits(level, rows, before, app, screen)
 }
@@ -391,7 +393,7 @@ test "a level is judged by the window as it is at the key, even if that hasn't b
 test "whatever she presses between resizes, no key takes away a board that she could see" {
   set_time_limit(120s)
   var app = sample_app(), session = ui.Session.new((80, 14)), rng = random.new(each(0..5))
-  keys = Press.all.map(press => press.bytes) + ["n", "n", "n", "?", escape, "\ry", " y"]
+  keys = Press.all.map(press => press.bytes) + ["n", "n", "n", "?", escape, "{enter}y", " y"]
   for _ in 0..10 {
     session.resize((80, 14 + rng.below(11)))
     was_too_small = type_keys(edit session, edit app, "").contains("Please make the window")
@@ -404,7 +406,7 @@ test "whatever she presses between resizes, no key takes away a board that she c
 
 test "q quits from every screen" {
   var app = sample_app(), session = ui.Session.new(each((80, 24), (20, 5)))
-  session.send_keys(each("q", "?q", "nq", "j q"))
+  send_keys(edit session, each("q", "?q", "nq", "j q"))
   _ = render(edit session, edit app)
   expect session.has_quit()
 }
@@ -433,29 +435,9 @@ test "after any keys, the win is announced just when every word is ticked" (choi
 
 test "keys can lead from practice to an untried order, which has neither a cross nor a win" {
   var app = sample_app()
-  screen = screen_of(edit app, "nc\r{down} {down}")
+  screen = screen_of(edit app, "nc{enter}{down} {down}")
   expect app.game.is_untried()
   expect_win_just_when_all_ticked(screen, app.game)
-}
-
-table Press   | bytes: Str {
-  up_arrow    | "\x1b[A"
-  down_arrow  | "\x1b[B"
-  right_arrow | "\x1b[C"
-  left_arrow  | "\x1b[D"
-  home        | "\x1b[H"
-  end         | "\x1b[F"
-  enter       | "\r"
-  space       | " "
-  k           | "k"
-  j           | "j"
-  l           | "l"
-  h           | "h"
-  g           | "g"
-  capital_g   | "G"
-  t           | "t"
-  r           | "r"
-  w           | "w"
 }
 
 // A plain model of the keys, written from README.md and NOTES.md. It doesn't use Game.
@@ -632,7 +614,7 @@ test "the screen follows a plain model of the keys, at every level" {
   for turn in 0..400 {
     // A run of tips now and then takes her to a win, which random keys would seldom reach.
     press = if turn % 100 >= 92 { Press.t } else { Press.all[rng.below(Press.all.size)] }
-    session.send_keys(press.bytes)
+    send_keys(edit session, press.bytes)
     player.press(press)
     expect_shows(render(edit session, edit app).text(), player)
     has_won = has_won or app.game.is_won()
@@ -653,10 +635,10 @@ fn use_notebook(edit session: ui.Session, edit app: App, edit player: Player, nu
 
   matching = puzzle.entries.count(entry => entry.origin.after(player.rows) == entry.target)
 
-  session.send_keys("b" + up.repeat(player.trials.size - number))
+  send_keys(edit session, "b" + up.repeat(player.trials.size - number))
   line = "{number}  {names.join(" ")}  {matching} of {puzzle.entries.size}"
   expect ui.highlighted_text(render(edit session, edit app)).contains(line)
-  session.send_keys("\r")
+  send_keys(edit session, enter)
 }
 
 test "a challenge and its notebook follow the model too, before the win and after it" {
@@ -675,8 +657,11 @@ test "a challenge and its notebook follow the model too, before the win and afte
       use_notebook(edit session, edit app, edit player, rng.below(player.trials.size + 1))
     } else {
       press = if is_taking_tips { Press.t } else { presses[rng.below(presses.size)] }
-      session.send_keys(press.bytes)
-      if press is :t and player.is_counted() and player.tips.is_empty() { session.send_keys("y") }
+      send_keys(edit session, press.bytes)
+      if press is :t and player.is_counted() and player.tips.is_empty() {
+        send_keys(edit session, "y")
+      }
+
       player.press(press)
     }
 
