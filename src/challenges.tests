@@ -1,15 +1,14 @@
 // Challenges, as the player sees them.
 import random
 import extra/term_ui as ui
-import extra/tui
 import ./app { App }
 import ./generator { Level }
 import ./history { Event }
 import ./keystrokes { down, end, enter, escape, send_keys, up }
 import ./printing { dotted, printed }
 import ./screens {
-  dialog_lines, expect_whole_list, followed_by_w, has_line, level_rows, order_on, render, screen_of,
-  timeline_lines, type_keys,
+  below_timeline, dialog_lines, expect_whole_list, followed_by_w, has_line, level_rows, order_on,
+  render, screen_of, timeline_lines, type_keys,
 }
 
 const not_tried = "Not tried yet. Press r to run this order."
@@ -107,13 +106,6 @@ test "a level and a number give the same puzzle in both kinds of play" {
   expect App.new(level, 42, :challenge).game.puzzle == App.new(level, 42).game.puzzle
 }
 
-// The glossary and all that's below it, with its colors.
-fn below_timeline(frame: tui.Frame) -> List<List<tui.Run>> {
-  top = frame.text().lines().find_where(line => line.contains("Ends up as"))
-    else panic("no glossary")
-  frame.runs()[top..]
-}
-
 test "untried orders, right or wrong, look alike at every step, even in their colors" {
   set_time_limit(120s)
   var app = App.new(each(Level.all), 5, :challenge), session = ui.Session.new((80, 24))
@@ -132,7 +124,8 @@ test "untried orders, right or wrong, look alike at every step, even in their co
       arrange(edit app, order)
       send_keys(edit session, "g")
       for _ in 0..=order.size {
-        expect below_timeline(render(edit session, edit app)) == below_timeline(when_right)
+        frame = render(edit session, edit app)
+        expect below_timeline(frame, app.game) == below_timeline(when_right, app.game)
         send_keys(edit session, "j")
       }
 

@@ -1,6 +1,4 @@
-const clip: Event = :change(Card { name: "Clip", fashion: :drop_final_vowel })
-const ending: Event = :change(Card { name: "Ending", fashion: :add_after_consonant("o") })
-const tram: Event = :arrival("tram")
+import ./samples { clip, ending, tram }
 
 const old_word = Origin { meaning: "bread", word: "kami" }
 const late_word = Origin { meaning: "tram", word: "kami", is_late: true }

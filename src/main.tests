@@ -82,7 +82,7 @@ fn play(arguments: Str, bursts: [Str], gap: Duration = 200ms) -> tui.Frame? {
   pane.frame(0)
 }
 
-fn screen_after(arguments: Str, bursts: [Str]) -> Text {
+fn last_screen(arguments: Str, bursts: [Str]) -> Text {
   play(arguments, bursts)?.text() else panic("it quit")
 }
 
@@ -90,7 +90,7 @@ const docks_challenge = "--level 4 --puzzle 83 --challenge"
 
 test "Esc leaves the list of levels, even with keys right behind it" {
   run_as_written()
-  screen = screen_after(docks_challenge, [" ", "j jrn", "{escape}{down} "])
+  screen = last_screen(docks_challenge, [" ", "j jrn", "{escape}{down} "])
   expect screen.contains("puzzle 83") and order_on(screen) == "B A C D E lift"
   expect screen.contains("↕ C") and screen.contains("1 of 7") and screen.contains("Trials: 1")
   expect not screen.contains("╭")
@@ -98,7 +98,7 @@ test "Esc leaves the list of levels, even with keys right behind it" {
 
 test "Esc leaves the notebook, even with keys right behind it" {
   run_as_written()
-  screen = screen_after(docks_challenge, [" ", "j jr j b", "{escape}k "])
+  screen = last_screen(docks_challenge, [" ", "j jr j b", "{escape}k "])
   expect order_on(screen) == "B C A D E lift" and screen.contains("↕ C")
   expect screen.contains("Not tried yet") and has_line(screen, "Trials: 1")
 }
@@ -155,8 +155,8 @@ test "any keys do the same at any speed" {
 test "on every screen, Enter counts if the terminal was in line mode, and made it a line feed" {
   run_as_written()
   opener = each("", "?", "nk", "bk")
-  expect screen_after(docks_challenge, [" j jr", opener, ctrl_j])
-    == screen_after(docks_challenge, [" j jr", opener, enter])
+  expect last_screen(docks_challenge, [" j jr", opener, ctrl_j])
+    == last_screen(docks_challenge, [" j jr", opener, enter])
 }
 
 test "q and y quit with status 0, and Ctrl-C quits without asking or answering" {

@@ -3,7 +3,10 @@ import random { Rng }
 import ./game { Kind }
 import ./keystrokes { down, enter, escape, left, right, send_keys, tab, up }
 import ./rude_spellings { rude_spellings }
-import ./screens { dialog_lines, has_line, level_rows, order_on, render, screen_of, type_keys }
+import ./screens {
+  below_timeline, dialog_lines, frame_of, has_line, level_rows, order_on, render, screen_of,
+  type_keys,
+}
 
 fn is_asking(screen: Str) -> Bool { screen.contains("Press y to go ahead") }
 
@@ -106,9 +109,6 @@ test "each question says what she'd lose, and fits every window that fits the bo
   for rude in rude_spellings { expect not words.contains(rude) }
 }
 
-// At level 1, this is all of the screen but the timeline, which is above any dialog.
-fn below_timeline(screen: Str) -> Text { screen.lines()[7..].join("\n") }
-
 test "being asked and saying no looks the same in every untried order, right or wrong" {
   var app = App.new(:lane, 291, :challenge), winner = App.new(:lane, 291, :challenge)
   _ = screen_of(edit app, each("j j ", "j jj ", "G k ", "G kk ") + "g")
@@ -116,7 +116,8 @@ test "being asked and saying no looks the same in every untried order, right or 
   expect winner.game.timeline == winner.game.puzzle.history
 
   for keys in each(["q", "n"], ["t", "r"], ["n{enter}", enter]) {
-    expect below_timeline(screen_of(edit app, keys)) == below_timeline(screen_of(edit winner, keys))
+    (when_wrong, when_right) = (frame_of(edit app, keys), frame_of(edit winner, keys))
+    expect below_timeline(when_wrong, app.game) == below_timeline(when_right, winner.game)
     expect app.game.is_untried() and winner.game.is_untried()
   }
 }

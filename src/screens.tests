@@ -2,6 +2,7 @@
 import extra/term_ui as ui
 import extra/tui
 import ./app { App }
+import ./game { Game }
 import ./generator { Level }
 import ./keystrokes { send_keys }
 import ./view
@@ -17,9 +18,16 @@ pub fn type_keys(edit session: ui.Session, edit app: App, keys: Str) -> Text {
   render(edit session, edit app).text()
 }
 
-pub fn screen_of(edit app: App, keys: Str, size: (Int, Int) = (80, 24)) -> Text {
+// Types the keys in a new window, so a dialog doesn't remember how far it was scrolled.
+pub fn frame_of(edit app: App, keys: Str, size: (Int, Int) = (80, 24)) -> tui.Frame {
   var session = ui.Session.new(size)
-  type_keys(edit session, edit app, keys)
+  _ = render(edit session, edit app)
+  send_keys(edit session, keys)
+  render(edit session, edit app)
+}
+
+pub fn screen_of(edit app: App, keys: Str, size: (Int, Int) = (80, 24)) -> Text {
+  frame_of(edit app, keys, size).text()
 }
 
 // Tells whether a line of the screen has just these words, however they're spaced.
@@ -27,12 +35,30 @@ pub fn has_line(screen: Str, line: Str) -> Bool {
   screen.lines().any(shown => shown.words().list().join(" ") == line)
 }
 
+fn timeline_row(screen: Str) -> Size {
+  screen.lines().find_where(line => line.contains("Earlier glossary")) else panic("no timeline")
+}
+
+fn glossary_heading_row(screen: Str) -> Size {
+  screen.lines().find_where(line => line.contains("Ends up as")) else panic("no glossary")
+}
+
 // The timeline's lines on the screen, from the earlier glossary on.
 pub fn timeline_lines(screen: Str) -> List<Str> {
-  lines = screen.lines()
-  top = lines.find_where(line => line.contains("Earlier glossary")) else panic("no timeline")
-  end = lines.find_where(line => line.contains("Ends up as")) else panic("no glossary")
-  lines[top..end].filter(line => not line.is_blank())
+  lines = screen.lines()[timeline_row(screen)..glossary_heading_row(screen)]
+  last = lines.find_last_where(line => not line.is_blank()) else panic("it has its first line")
+  lines[..last + 1]
+}
+
+// The screen's lines from the glossary's first word on.
+pub fn lines_from_glossary(screen: Str) -> List<Str> {
+  screen.lines()[glossary_heading_row(screen) + 1..]
+}
+
+// All of the screen that's below the timeline, with its colors. A dialog may cover the glossary's
+// heading, so this counts the timeline's rows.
+pub fn below_timeline(frame: tui.Frame, game: Game) -> List<List<tui.Run>> {
+  frame.runs()[timeline_row(frame.text()) + 1 + game.timeline.size..]
 }
 
 // The order on the screen, with a tip's marks, as in "C✓ A lift B".

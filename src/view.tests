@@ -9,8 +9,8 @@ import ./puzzle { Puzzle }
 import ./rude_spellings { rude_spellings }
 import ./samples { clip, ending, lisp, origins, sample_puzzle, tram }
 import ./screens {
-  dialog_lines, expect_whole_list, followed_by_w, has_line, level_rows, render, screen_of,
-  type_keys,
+  dialog_lines, expect_whole_list, followed_by_w, has_line, level_rows, lines_from_glossary, render,
+  screen_of, timeline_lines, type_keys,
 }
 import ./words
 
@@ -23,13 +23,13 @@ fn sample_app() -> App {
   app
 }
 
-fn screen_after(keys: Str, size: (Int, Int) = (80, 24)) -> Text {
+fn sample_screen(keys: Str, size: (Int, Int) = (80, 24)) -> Text {
   var app = sample_app()
   screen_of(edit app, keys, size)
 }
 
 test "the first screen has the cards and both glossaries" {
-  screen = screen_after("")
+  screen = sample_screen("")
   expect has_line(screen, "A Barrow-boy O add -o after a final consonant │")
   expect has_line(screen, "* Late word the word for 'tram' joins │")
   expect has_line(screen, "» bread kami kami sam samo ✗")
@@ -48,20 +48,20 @@ test "every card's row has its own name and its whole text" {
 }
 
 test "stepping takes the whole vocabulary through the cards" {
-  screen = screen_after("{down}{down}{down}{up}")
+  screen = sample_screen("{down}{down}{down}{up}")
   expect has_line(screen, "» bread kami kami → kam sam samo ✗")
   expect has_line(screen, "river dolen doleno → dolen dolen doleno ✗")
-  expect has_line(screen_after("G"), "tram kitel* kitel joins kitel kitelo ✗")
+  expect has_line(sample_screen("G"), "tram kitel* kitel joins kitel kitelo ✗")
 }
 
 test "a step shows the chances that it creates and destroys" {
-  screen = screen_after("jj k")
+  screen = sample_screen("jj k")
   expect has_line(screen, "» bread kami kami → kam +A samo samo ✓")
   expect has_line(screen, "B changes 1 word. Chances created: +A.")
 
   // The tram joins first here, and its word takes the ending too.
-  expect has_line(screen_after("G kkk j"), "A changes 2 words. Chances created: +B.")
-  expect has_line(screen_after("G kkk jj"), "B changes 3 words.")
+  expect has_line(sample_screen("G kkk j"), "A changes 2 words. Chances created: +B.")
+  expect has_line(sample_screen("G kkk jj"), "B changes 3 words.")
 
   var app = App.new(:lane, 1)
   flip: Event = :change(Card { name: "Alley flip", fashion: :swap_both_syllables })
@@ -73,7 +73,7 @@ test "a step shows the chances that it creates and destroys" {
 }
 
 test "the followed word's story runs down beside the timeline" {
-  screen = screen_after("l")
+  screen = sample_screen("l")
   expect screen.contains("Following 'river'")
   expect has_line(screen, "▸ Earlier glossary do·len")
   expect has_line(screen, "A Barrow-boy O add -o after a final consonant do·le·no")
@@ -81,7 +81,7 @@ test "the followed word's story runs down beside the timeline" {
 }
 
 test "following goes around the glossary, and a late word's story starts when it joins" {
-  screen = screen_after(each("h", "ll", "lllll"))
+  screen = sample_screen(each("h", "ll", "lllll"))
   expect has_line(screen, "C Salon lisp a word-initial k becomes s")
   expect has_line(screen, "* Late word the word for 'tram' joins ki·tel")
 }
@@ -114,14 +114,14 @@ test "w leaves a row held, and stays on its word once none is wrong" {
 }
 
 test "a winning order is announced" {
-  expect not screen_after("j jj").contains("Solved")
-  expect screen_after(winning_keys).contains("Solved unaided!")
-  expect screen_after(winning_keys).count("✓") == 3
+  expect not sample_screen("j jj").contains("Solved")
+  expect sample_screen(winning_keys).contains("Solved unaided!")
+  expect sample_screen(winning_keys).count("✓") == 3
 }
 
 test "a tip ticks the card that it places, and the win counts it" {
-  expect has_line(screen_after("t"), "▸ B✓ Dockers' clip 2+ syllables: drop a final vowel kam")
-  expect screen_after("tttt").contains("Solved with 3 tips!")
+  expect has_line(sample_screen("t"), "▸ B✓ Dockers' clip 2+ syllables: drop a final vowel kam")
+  expect sample_screen("tttt").contains("Solved with 3 tips!")
 }
 
 test "every level fits in 80 by 24" {
@@ -234,7 +234,7 @@ test "the instructions open at their start, and the board takes no moves behind 
   expect screen.contains("two glossaries") and screen.contains("Press Space to play")
   expect screen_of(edit app, "jt").contains("Press Space to play")
   expect app.game.step == 0
-  expect not screen_after("?" + each(" ", "?", escape)).contains("How to play")
+  expect not sample_screen("?" + each(" ", "?", escape)).contains("How to play")
 }
 
 test "the instructions say how to start in the smallest window that level 1 asks for" {
@@ -244,15 +244,15 @@ test "the instructions say how to start in the smallest window that level 1 asks
 }
 
 test "the instructions offer to scroll just when their end is out of sight" {
-  screen = screen_after("?", (80, each(14..=45)))
+  screen = sample_screen("?", (80, each(14..=45)))
   expect screen.contains("scroll for more") == not screen.contains("practice and challenge.")
 }
 
 test "the instructions open on every key, and go on to explain chances and challenges" {
-  expect screen_after("?").contains(each("choose a new puzzle", "run your order", "the notebook"))
-  expect dialog_lines(screen_after("?")).has("w follow the next word that's marked wrong (✗)")
+  expect sample_screen("?").contains(each("choose a new puzzle", "run your order", "the notebook"))
+  expect dialog_lines(sample_screen("?")).has("w follow the next word that's marked wrong (✗)")
 
-  whole = dialog_lines(screen_after("?", (80, 60))).join(" ")
+  whole = dialog_lines(sample_screen("?", (80, 60))).join(" ")
   for topic in ["+E-CDG means", "is one trial", "w does nothing", "★★★", "c switches"] {
     expect whole.contains(topic)
   }
@@ -278,8 +278,8 @@ test "in any window that's accepted, a dialog shows its way out, and the arrows 
 }
 
 test "a win offers the next level, and is remembered" {
-  expect screen_after(winning_keys + "n{enter}").contains("Level 2: Fish Market, puzzle 2")
-  screen = screen_after(winning_keys + "n{enter}n")
+  expect sample_screen(winning_keys + "n{enter}").contains("Level 2: Fish Market, puzzle 2")
+  screen = sample_screen(winning_keys + "n{enter}n")
   expect screen.contains("✓ 1  Lantern Lane") and not screen.contains("✓ 2")
 }
 
@@ -297,17 +297,17 @@ test "a win in practice keeps its tick while she explores, but not its offer of 
 }
 
 test "a win is announced only while its order wins, but its tick stays" {
-  expect screen_after(winning_keys + "gjl").contains("Solved")
+  expect sample_screen(winning_keys + "gjl").contains("Solved")
   spoiled = winning_keys + " k"
-  expect not screen_after(spoiled).contains("Solved")
-  expect screen_after(spoiled + each("n", "n{enter}n")).contains("✓ 1")
-  expect screen_after(winning_keys + each("n", "n{enter}n{enter}n")).contains("✓ 1")
+  expect not sample_screen(spoiled).contains("Solved")
+  expect sample_screen(spoiled + each("n", "n{enter}n")).contains("✓ 1")
+  expect sample_screen(winning_keys + each("n", "n{enter}n{enter}n")).contains("✓ 1")
 }
 
 test "any level can be chosen, and leaving a puzzle doesn't count as solving it" {
-  expect screen_after("n{enter}").contains("Level 1: Lantern Lane, puzzle 2")
-  expect screen_after("n{down}jjk{enter}").contains("Level 3: Central Station, puzzle 2")
-  expect not screen_after("n{down}{enter}n").contains("✓ 1")
+  expect sample_screen("n{enter}").contains("Level 1: Lantern Lane, puzzle 2")
+  expect sample_screen("n{down}jjk{enter}").contains("Level 3: Central Station, puzzle 2")
+  expect not sample_screen("n{down}{enter}n").contains("✓ 1")
 }
 
 test "the last level and the last puzzle number are followed by another puzzle" {
@@ -316,7 +316,7 @@ test "the last level and the last puzzle number are followed by another puzzle" 
 }
 
 test "backing out of the levels keeps her work" {
-  expect screen_after("j jn{down}{escape}") == screen_after("j j")
+  expect sample_screen("j jn{down}{escape}") == sample_screen("j j")
 }
 
 test "a level that's too tall is refused, and can be started once the window has grown" {
@@ -553,22 +553,21 @@ fn Player.step_cells(self, origin: Origin) -> Text {
 }
 
 fn expect_shows(screen: Str, player: Player) {
-  lines = screen.lines()
-  top = lines.find_where(line => line.contains("Earlier glossary")) else panic("no timeline")
-  expect lines[top + player.step].starts_with(if player.is_holding { "↕" } else { "▸" })
+  steps = timeline_lines(screen)
+  expect steps[player.step].starts_with(if player.is_holding { "↕" } else { "▸" })
   for at, row in player.rows {
-    expect lines[top + 1 + at].contains(match row {
+    expect steps[1 + at].contains(match row {
       :change(card) => card.name
       :arrival(meaning) => "'{meaning}' joins"
     })
 
     is_vouched_for = row == player.puzzle.history[at] and player.tips.any(step => at < step)
-    expect lines[top + 1 + at].contains("✓") == is_vouched_for
+    expect steps[1 + at].contains("✓") == is_vouched_for
   }
 
-  heading = lines.find_where(line => line.contains("Ends up as")) else panic("no glossary")
+  glossary = lines_from_glossary(screen)
   for at, entry in player.puzzle.entries {
-    cells = lines[heading + 1 + at].words().list()
+    cells = glossary[at].words().list()
     outcome = words.spelling(entry.origin.after(player.rows) else panic("it has joined"))
     target = words.spelling(entry.target)
     verdict = if outcome == target { "✓" } else { "✗" }
