@@ -3,41 +3,19 @@ import random
 import extra/term_ui as ui
 import ./app { App }
 import ./generator { Level }
-import ./history { Event }
 import ./keystrokes { down, end, enter, escape, send_keys, up }
+import ./plays { after_two_trials, arrange, run_order }
 import ./printing { dotted, printed }
 import ./screens {
-  below_timeline, dialog_lines, expect_whole_list, followed_by_w, has_line, level_rows, order_on,
+  below_timeline, dialog_lines, expect_whole_list, has_line, level_rows, not_tried, order_on,
   render, screen_of, timeline_lines, type_keys,
 }
-
-const not_tried = "Not tried yet. Press r to run this order."
 
 // What the followed word's column has at each step.
 fn story_on(screen: Str) -> List<Text> {
   timeline_lines(screen).map(line => {
     line.pad_end(80).char_list()[60..].filter(cell => cell != ' ').map(cell => "{cell}").join("")
   })
-}
-
-// Carries each row up to its place, and puts it down. She mustn't be holding one, or have won.
-fn arrange(edit app: App, order: [Event]) {
-  for to, event in order {
-    from = app.game.timeline.find(event) else panic("it's one of her rows")
-    if from != to {
-      _ = screen_of(edit app, "g{"j".repeat(from + 1)} {"k".repeat(from - to)} ")
-    }
-  }
-}
-
-// Arranges an order such as "B lift A", runs it and returns the screen.
-fn run(edit app: App, order: Str) -> Text {
-  events: List<Event> = order.words().map(name => {
-    if name.size == 1 { app.game.puzzle.dealt[name[0] - 'A'] } else { Event.arrival(name) }
-  })
-
-  arrange(edit app, events)
-  screen_of(edit app, "r")
 }
 
 test "the deal is tried for free, and another order is hidden until she's back" {
@@ -80,12 +58,12 @@ test "End carries a row past a win in a challenge, but not in practice" {
 
 test "three trials earn two stars, and four earn one" {
   var app = App.new(:lane, 291, :challenge)
-  for order in ["B A C", "B C A", "B A C"] { _ = run(edit app, order) }
+  for order in ["B A C", "B C A", "B A C"] { _ = run_order(edit app, order) }
   var slower = copy app
-  expect run(edit app, "C B A").contains("Solved in 3 trials! ★★ Press n")
+  expect run_order(edit app, "C B A").contains("Solved in 3 trials! ★★ Press n")
 
-  _ = run(edit slower, "C A B")
-  expect run(edit slower, "C B A").contains("Solved in 4 trials! ★ Press n")
+  _ = run_order(edit slower, "C A B")
+  expect run_order(edit slower, "C B A").contains("Solved in 4 trials! ★ Press n")
 }
 
 test "a tip marks its row and leaves the new order untried, and any tip earns one star" {
@@ -145,12 +123,6 @@ test "untried orders, right or wrong, look alike at every step, even in their co
 
 const notebook_keys = "↑↓ choose Enter bring back Esc close q quit"
 
-fn after_two_trials() -> App {
-  var app = App.new(:lane, 291, :challenge)
-  for order in ["B A C", "B C A"] { _ = run(edit app, order) }
-  app
-}
-
 test "the notebook lists the tried orders, and brings one back for free" {
   var app = after_two_trials()
   screen = screen_of(edit app, "lG kb")
@@ -188,7 +160,7 @@ test "r and b do nothing in practice" {
 
 test "after a win, nothing is hidden or counted, and the notebook leads back to it" {
   var app = App.new(:docks, 83, :challenge)
-  expect run(edit app, "A E D lift B C").contains("Solved in 1 trial! ★★★")
+  expect run_order(edit app, "A E D lift B C").contains("Solved in 1 trial! ★★★")
   expect app.game.timeline != app.game.puzzle.history
 
   screen = screen_of(edit app, "gjjjj G")
@@ -222,7 +194,7 @@ test "a notebook that's taller than the window scrolls to every line" {
     orders.push_unique(names.join(" "))
   }
 
-  counts = orders.map(order => run(edit app, order).count("✓"))
+  counts = orders.map(order => run_order(edit app, order).count("✓"))
   board = type_keys(edit session, edit app, "")
   expect board.contains("Trials: 30") and board.contains("puzzle 4294967295")
   expect order_on(board) == orders[30] and board.count("✓") + board.count("✗") == 8
@@ -276,7 +248,7 @@ test "the winning order earns its tick, its stars and the next level only once i
 test "a level keeps its tick and its best stars, whatever she does next" {
   var app = App.new(:docks, 83, :challenge)
   best: List<Text> = ["✓ 4 The Docks 5 cards, 1 late word ★★★"]
-  _ = run(edit app, "A E D lift B C")
+  _ = run_order(edit app, "A E D lift B C")
   expect screen_of(edit app, "gjjjj G").contains("6 of 7") and honors(edit app) == best
 
   next = screen_of(edit app, "n{enter}")
@@ -320,7 +292,7 @@ test "c switches the kind of the next puzzle, and never of the one in play" {
 
 test "the list and a full notebook fit the shortest window, with their keys" {
   var app = after_two_trials()
-  for order in ["A C B", "C A B", "C B A"] { _ = run(edit app, order) }
+  for order in ["A C B", "C A B", "C B A"] { _ = run_order(edit app, order) }
   notebook = dialog_lines(screen_of(edit app, "b", (80, 15)))
   expect notebook[0] == "0 A B C 0 of 5" and notebook[5..] == ["5 C B A 5 of 5", "", notebook_keys]
 
@@ -334,48 +306,5 @@ test "in a window that's too small, a challenge's keys do nothing" {
   _ = screen_of(edit app, " k" + each("", "b", "n"))
   before = copy app
   _ = screen_of(edit app, each("r", "t", "b", "c", "k", enter, escape), each((79, 24), (80, 3)))
-  expect app == before
-}
-
-test "w follows the wrong words of a tried order, and costs no trial or star" {
-  var app = App.new(:lane, 291, :challenge)
-  tried = run(edit app, "B C A")
-  expect tried.contains("3 of 5") and tried.contains("Following 'friend'")
-  expect followed_by_w(edit app, 3) == ["gossip", "luck", "gossip"]
-  expect screen_of(edit app, "").contains("Trials: 1")
-  expect run(edit app, "C B A").contains("Solved in 2 trials! ★★ Press n")
-}
-
-test "w skips a late word that's right, and follows one that's wrong, in the largest puzzle" {
-  var app = App.new(:city, u32.max_value(), :challenge)
-  expect run(edit app, "A B D E F G scooter tram C").contains("1 of 8")
-  expect screen_of(edit app, "hhh").contains("Following 'song'")
-  expect followed_by_w(edit app, 2) == ["tram", "alley"]
-}
-
-test "w gives away nothing about an untried order, right or wrong, whichever word is followed" {
-  var app = App.new(:lane, 291, :challenge)
-
-  // These reach every order but the deal: with a row held, with none, and by tips.
-  screen = screen_of(edit app, each("j j", "j jj ", "G k ", "ty", "tyt") + "l".repeat(each(0..5)))
-  before = copy app
-  expect screen.contains(not_tried)
-  expect screen_of(edit app, "w") == screen and app == before
-}
-
-test "after a win, w works in an order that was never run" {
-  var app = App.new(:docks, 83, :challenge)
-  _ = run(edit app, "A E D lift B C")
-  expect order_on(screen_of(edit app, "gjjjj G")) == "A E D B C lift"
-  expect followed_by_w(edit app, 1) == ["lift"]
-}
-
-test "w does nothing behind a dialog, or in a window that's too small" {
-  var app = App.new(:docks, 83, :challenge)
-  before = copy app
-  screen = screen_of(edit app, each("b", "n", "?") + "w{escape}")
-  expect screen.contains("Following 'boat'") and screen.contains("Trials: 0") and app == before
-
-  _ = screen_of(edit app, "w", each((79, 24), (80, 19)))
   expect app == before
 }

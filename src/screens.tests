@@ -7,6 +7,8 @@ import ./generator { Level }
 import ./keystrokes { send_keys }
 import ./view
 
+pub const not_tried = "Not tried yet. Press r to run this order."
+
 pub fn render(edit session: ui.Session, edit app: App) -> tui.Frame {
   session.render((edit provider) => with ui.View = edit provider { view.show(edit app) })
 }
@@ -69,15 +71,6 @@ pub fn order_on(screen: Str) -> Text {
       if letter.starts_with("*") { line.split('\'').list()[1] } else { letter }
     })
     .join(" ")
-}
-
-// Presses w this many times, and returns the word that the screen follows after each.
-pub fn followed_by_w(edit app: App, presses: Size) -> List<Text> {
-  List.filled_by(presses, _ => {
-    screen = screen_of(edit app, "w")
-    rest = screen.cut_text("Following '").1 else panic("no word is followed")
-    copy rest.cut('\'').0
-  })
 }
 
 // The words inside the dialog's box, without its border or a scroll bar.

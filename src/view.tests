@@ -3,31 +3,17 @@ import ./coining
 import ./deck
 import ./generator { Level }
 import ./history { Event, Origin }
-import ./keystrokes { Press, down, enter, escape, right, send_keys, up }
+import ./keystrokes { Press, down, enter, escape, send_keys, up }
 import ./player { Player, expect_shows }
+import ./plays { sample_app, sample_screen, winning_keys }
 import ./printing { dotted, printed }
 import ./puzzle { Puzzle }
 import ./rude_spellings { rude_spellings }
-import ./samples { clip, ending, lisp, origins, sample_puzzle, tram }
+import ./samples { clip, ending, lisp, origins, tram }
 import ./screens {
-  dialog_lines, expect_whole_list, followed_by_w, has_line, level_rows, render, screen_of,
-  type_keys,
+  dialog_lines, expect_whole_list, has_line, level_rows, render, screen_of, type_keys,
 }
 import ./words
-
-// From the deal, these carry the first card to the end, which wins the sample.
-const winning_keys = "j jjj"
-
-fn sample_app() -> App {
-  var app = App.new(:lane, 1)
-  app.game = Game.new(sample_puzzle())
-  app
-}
-
-fn sample_screen(keys: Str, size: (Int, Int) = (80, 24)) -> Text {
-  var app = sample_app()
-  screen_of(edit app, keys, size)
-}
 
 test "the first screen has the cards and both glossaries" {
   screen = sample_screen("")
@@ -85,33 +71,6 @@ test "following goes around the glossary, and a late word's story starts when it
   screen = sample_screen(each("h", "ll", "lllll"))
   expect has_line(screen, "C Salon lisp a word-initial k becomes s")
   expect has_line(screen, "* Late word the word for 'tram' joins ki·tel")
-}
-
-test "w skips the right words, goes around, and counts a late word that hasn't joined" {
-  var app = App.new(:docks, 83)
-  opening = screen_of(edit app, "")
-  expect opening.contains("Following 'boat'") and app.game.step == 0
-  expect opening.lines().any(line => line.contains("lift") and line.contains("(not yet)"))
-  expect followed_by_w(edit app, 6) == ["bridge", "dance", "moon", "river", "lift", "boat"]
-  expect screen_of(edit app, "") == opening
-}
-
-test "w finds the only wrong word at any step, and stays on it" {
-  var app = App.new(:docks, 83)
-  screen = screen_of(edit app, "Gk kkk Gk kk g" + "j".repeat(each(0..=6)))
-  expect app.game.timeline == [0, 4, 3, 1, 2, 5].map(at => app.game.puzzle.dealt[at])
-  expect screen.contains("6 of 7") and screen.contains("Following 'boat'")
-  expect followed_by_w(edit app, 2) == ["lift", "lift"]
-}
-
-test "w leaves a row held, and stays on its word once none is wrong" {
-  var app = App.new(:lane, 42)
-  expect screen_of(edit app, right.repeat(2) + "j ").contains("Following 'shoes'")
-  expect followed_by_w(edit app, 1) == ["trouble"] and screen_of(edit app, "").contains("↕ A")
-
-  expect screen_of(edit app, down).contains("Solved unaided!")
-  expect app.game.timeline == [1, 0, 2].map(at => app.game.puzzle.dealt[at])
-  expect followed_by_w(edit app, 1) == ["trouble"]
 }
 
 test "a winning order is announced" {
