@@ -85,3 +85,12 @@ test "a withdrawn puzzle always has the same replacement" {
   transcripts = replaced_puzzles.map(((level, number)) => transcript(level, number))
   expect transcripts.join("\n") == replacements.utf8_lossy()
 }
+
+test "replacing level 4, puzzle 83 left 82 and 84 with their words, and copied neither" {
+  (number, meaning, earlier, later) =
+    each((u32(82), "fool", "varasa", "lasalo"), (u32(84), "bridge", "meranen", "meranenu"))
+  puzzle = generate(:docks, number)
+  entry = puzzle.entries.first_where(it => it.origin.meaning == meaning) else panic("it's gone")
+  expect spelling(entry.origin.word) == earlier and spelling(entry.target) == later
+  expect puzzle != generate(:docks, 83)
+}

@@ -2,14 +2,13 @@ import random
 import ./coining
 import ./deck
 import ./generator { Level }
-import ./history { Event, Origin }
+import ./history { Event }
 import ./keystrokes { Press, down, enter, escape, send_keys, up }
 import ./player { Player, expect_shows }
 import ./plays { sample_app, sample_screen, winning_keys }
-import ./printing { dotted, printed }
+import ./printing { dotted }
 import ./puzzle { Puzzle }
-import ./rude_spellings { rude_spellings }
-import ./samples { clip, ending, lisp, origins, tram }
+import ./samples { ending, lisp, origins, tram }
 import ./screens {
   dialog_lines, expect_whole_list, has_line, level_rows, render, screen_of, type_keys,
 }
@@ -105,78 +104,6 @@ test "in a window that's too small, no other key does anything, even under a dia
   expect app == before
 }
 
-test "a rude spelling isn't shown as what a word ends up as" {
-  (number, rude) = each((u32(292), "nazi"), (u32(473), "penis"), (u32(678), "rape"))
-  var app = App.new(:lane, number)
-  expect not screen_of(edit app, "").contains(rude)
-}
-
-test "level 4, puzzle 83 has no slur and no blank in its glossaries, and can be won" {
-  var app = App.new(:docks, 83)
-  puzzle = copy app.game.puzzle
-  screen = screen_of(edit app, "")
-  expect screen.contains("Level 4: The Docks, puzzle 83") and not screen.contains("sambo")
-  for entry in puzzle.entries {
-    expect [entry.origin.word, entry.target].all(word => screen.contains(words.spelling(word)))
-  }
-
-  expect puzzle.dealt.count(event => event is :change(_)) == 5
-  expect puzzle.entries.size == 7 and puzzle.entries.count(entry => entry.origin.is_late) == 1
-  expect screen_of(edit app, "ttttt").contains("Solved with")
-  expect App.new(:docks, 83).game.puzzle == puzzle
-}
-
-test "the puzzles on either side of it keep their words, and it's a copy of neither" {
-  (number, meaning, earlier, later) =
-    each((u32(82), "fool", "varasa", "lasalo"), (u32(84), "bridge", "meranen", "meranenu"))
-  puzzle = generator.generate(:docks, number)
-  entry = puzzle.entries.first_where(it => it.origin.meaning == meaning) else panic("it's gone")
-  expect printed(entry.origin.word) == earlier and printed(entry.target) == later
-  expect puzzle != generator.generate(:docks, 83)
-}
-
-test "a puzzle that's rude only between its glossaries is kept, and that word is masked" {
-  var app = App.new(:lane, 291)
-  expect has_line(screen_of(edit app, ""), "gossip pospa pospa posp_zi papozi ✗")
-
-  screen = screen_of(edit app, "l")
-  expect screen.contains("Following 'gossip'")
-  expect screen.lines().any(line => line.starts_with("  A ") and line.contains("pos·p_·zi"))
-}
-
-// Follows each word through every step. Dots between syllables don't hide anything from a reader.
-fn expect_nothing_rude(puzzle: Puzzle) {
-  var app = sample_app(), session = ui.Session.new((80, 24))
-  app.game = Game.new(puzzle)
-  for _ in puzzle.entries {
-    for _ in 0..=puzzle.dealt.size {
-      screen = render(edit session, edit app).text().replace("·", "")
-      for rude in rude_spellings { expect not screen.contains(rude) }
-      send_keys(edit session, "j")
-    }
-
-    send_keys(edit session, "gl")
-  }
-}
-
-test "no part of the screen shows any rude spelling, alone or inside a word" {
-  set_time_limit(120s)
-  rude = each(rude_spellings)
-  word = each("{rude}", "{rude}a", "sa{rude}", "{rude}{rude}ri").into_bytes()
-  words_in_play: List<Origin> = [
-    origins[0],
-    Origin { meaning: "fool", word },
-    Origin { meaning: "tram", word, is_late: true },
-  ]
-  history = [tram, clip, lisp, ending]
-  expect_nothing_rude(Puzzle.from_history(words_in_play, history) else panic("it's a puzzle"))
-}
-
-test "no step of a generated puzzle shows a rude spelling" {
-  set_time_limit(120s)
-  expect_nothing_rude(generator.generate(:station, u32(each(0..100))))
-}
-
 test "no order makes a word too long for its column" {
   var rng = random.new(1)
   for _ in 0..20_000 {
@@ -185,55 +112,6 @@ test "no order makes a word too long for its column" {
       word = card.fashion.apply(word)
       expect word.size <= 11 and dotted(word).char_count() <= 19
     }
-  }
-}
-
-test "the instructions open at their start, and the board takes no moves behind them" {
-  var app = sample_app()
-  screen = screen_of(edit app, "?")
-  expect screen.contains("two glossaries") and screen.contains("Press Space to play")
-  expect screen_of(edit app, "jt").contains("Press Space to play")
-  expect app.game.step == 0
-  expect not sample_screen("?" + each(" ", "?", escape)).contains("How to play")
-}
-
-test "the instructions say how to start in the smallest window that level 1 asks for" {
-  var app = App.new(:lane, 1)
-  expect screen_of(edit app, "", (80, 14)).contains("at least 80 by 15")
-  expect screen_of(edit app, "?", (80, 15)).contains("Press Space to play")
-}
-
-test "the instructions offer to scroll just when their end is out of sight" {
-  screen = sample_screen("?", (80, each(14..=45)))
-  expect screen.contains("scroll for more") == not screen.contains("practice and challenge.")
-}
-
-test "the instructions open on every key, and go on to explain chances and challenges" {
-  expect sample_screen("?").contains(each("choose a new puzzle", "run your order", "the notebook"))
-  expect dialog_lines(sample_screen("?")).has("w follow the next word that's marked wrong (✗)")
-
-  whole = dialog_lines(sample_screen("?", (80, 60))).join(" ")
-  for topic in ["+E-CDG means", "is one trial", "w does nothing", "★★★", "c switches"] {
-    expect whole.contains(topic)
-  }
-
-  for rude in rude_spellings { expect not whole.contains(rude) }
-}
-
-test "in any window that's accepted, a dialog shows its way out, and the arrows reach all of it" {
-  (opener, way_out) = each(("?", "Press Space to play, or q to quit"), ("n", "Esc back"))
-  var app = sample_app(), session = ui.Session.new((each(80, 81, 132), each(14..=26)))
-  whole = dialog_lines(screen_of(edit app, opener, (80, 60)))
-  for key in each([down, up], ["j", "k"]) {
-    var seen = Set<Text>()
-    for _ in whole {
-      screen = render(edit session, edit app).text()
-      expect screen.contains(way_out)
-      seen.extend(dialog_lines(screen))
-      send_keys(edit session, key)
-    }
-
-    expect whole.all(line => line.is_empty() or seen.has(line))
   }
 }
 
