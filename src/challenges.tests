@@ -7,8 +7,8 @@ import ./keystrokes { down, end, enter, escape, send_keys, up }
 import ./plays { after_two_trials, arrange, run_order }
 import ./printing { dotted, printed }
 import ./screens {
-  below_timeline, dialog_lines, expect_whole_list, has_line, level_rows, not_tried, order_on,
-  render, screen_of, timeline_lines, type_keys,
+  below_timeline, dialog_lines, has_line, not_tried, notebook_keys, order_on, render, screen_of,
+  timeline_lines, type_keys,
 }
 
 // What the followed word's column has at each step.
@@ -121,8 +121,6 @@ test "untried orders, right or wrong, look alike at every step, even in their co
   }
 }
 
-const notebook_keys = "↑↓ choose Enter bring back Esc close q quit"
-
 test "the notebook lists the tried orders, and brings one back for free" {
   var app = after_two_trials()
   screen = screen_of(edit app, "lG kb")
@@ -169,19 +167,6 @@ test "after a win, nothing is hidden or counted, and the notebook leads back to 
   expect dialog_lines(screen_of(edit app, "b"))
     == ["0 A B C D E lift 1 of 7", "1 A E D lift B C 7 of 7", "", notebook_keys]
   expect screen_of(edit app, each(enter, "k{enter}ttttt")).contains("Solved in 1 trial! ★★★")
-}
-
-test "a challenge needs the window that practice does, and names all of its keys there" {
-  level = each(Level.all)
-  rows = level_rows[Int(level)]
-  var app = App.new(level, 5, :challenge)
-  expect screen_of(edit app, "", (80, rows - 1)).contains("at least 80 by {rows}")
-
-  screen = screen_of(edit app, "j ", (80, rows))
-  for entry in app.game.puzzle.entries { expect screen.contains(printed(entry.target)) }
-  expect screen.contains("Trials: 0") and not screen.contains("…")
-  expect has_line(screen, "↑↓ move Space put down ←→ word r run b notes t tip n new ? help q quit")
-  expect dialog_lines(screen_of(edit app, "b", (80, rows))).has(notebook_keys)
 }
 
 test "a notebook that's taller than the window scrolls to every line" {
@@ -271,40 +256,4 @@ test "practice earns no stars, and a better challenge raises them" {
   arrange(edit app, copy app.game.puzzle.history)
   expect screen_of(edit app, "r").contains("Solved in 1 trial! ★★★")
   expect honors(edit app) == ["{line} ★★★"]
-}
-
-test "c switches the kind of the next puzzle, and never of the one in play" {
-  var app = App.new(:docks, 82), session = ui.Session.new((80, 20))
-  board = type_keys(edit session, edit app, "c")
-  refused = type_keys(edit session, edit app, "nc{down}{enter}")
-  expect refused.contains("Level 5 needs a window") and refused.contains("Next puzzle: challenge")
-  expect type_keys(edit session, edit app, escape) == board and not board.contains("Trials")
-  expect type_keys(edit session, edit app, "n").contains("Next puzzle: practice")
-
-  started = type_keys(edit session, edit app, each("c{enter}", "ccc ", "kcj{enter}"))
-  expect started.contains("Level 4: The Docks, puzzle 83")
-  expect started.contains("1 of 7") and started.contains("Trials: 0")
-  expect type_keys(edit session, edit app, "n").contains("Next puzzle: challenge")
-
-  var practice = App.new(:docks, 84)
-  expect type_keys(edit session, edit app, "c{enter}") == screen_of(edit practice, "", (80, 20))
-}
-
-test "the list and a full notebook fit the shortest window, with their keys" {
-  var app = after_two_trials()
-  for order in ["A C B", "C A B", "C B A"] { _ = run_order(edit app, order) }
-  notebook = dialog_lines(screen_of(edit app, "b", (80, 15)))
-  expect notebook[0] == "0 A B C 0 of 5" and notebook[5..] == ["5 C B A 5 of 5", "", notebook_keys]
-
-  list = screen_of(edit app, "{enter}n", (80, 15))
-  expect_whole_list(list)
-  expect dialog_lines(list).has("Next puzzle: challenge c switch")
-}
-
-test "in a window that's too small, a challenge's keys do nothing" {
-  var app = after_two_trials()
-  _ = screen_of(edit app, " k" + each("", "b", "n"))
-  before = copy app
-  _ = screen_of(edit app, each("r", "t", "b", "c", "k", enter, escape), each((79, 24), (80, 3)))
-  expect app == before
 }

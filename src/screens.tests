@@ -8,6 +8,7 @@ import ./keystrokes { send_keys }
 import ./view
 
 pub const not_tried = "Not tried yet. Press r to run this order."
+pub const notebook_keys = "↑↓ choose Enter bring back Esc close q quit"
 
 pub fn render(edit session: ui.Session, edit app: App) -> tui.Frame {
   session.render((edit provider) => with ui.View = edit provider { view.show(edit app) })
