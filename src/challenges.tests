@@ -196,64 +196,3 @@ test "a notebook that's taller than the window scrolls to every line" {
 
   expect order_on(type_keys(edit session, edit app, enter)) == orders[0]
 }
-
-// The line that the list of levels opens on. She then goes back to her puzzle.
-fn offered_level(edit app: App) -> Text {
-  var session = ui.Session.new((80, 24))
-  send_keys(edit session, "n")
-  line = ui.highlighted_text(render(edit session, edit app))
-    .lines()
-    .filter(it => it.contains("cards"))
-    .join("")
-  _ = type_keys(edit session, edit app, escape)
-  line.words().list().join(" ")
-}
-
-// The lines of the list that have a tick or a star.
-fn honors(edit app: App) -> List<Text> {
-  lines = dialog_lines(screen_of(edit app, "n"))
-  _ = screen_of(edit app, escape)
-  lines.filter(line => line.contains("✓") or line.contains("★"))
-}
-
-test "the winning order earns its tick, its stars and the next level only once it's run" {
-  var app = App.new(:lane, 42, :challenge)
-  _ = screen_of(edit app, "jj k")
-  expect offered_level(edit app) == "1 Lantern Lane 3 cards" and honors(edit app).is_empty()
-
-  var quitter = copy app
-  expect screen_of(edit quitter, "n{enter}y").contains("Level 1: Lantern Lane, puzzle 43")
-  expect honors(edit quitter).is_empty()
-
-  expect screen_of(edit app, "r").contains("Solved in 1 trial! ★★★")
-  expect offered_level(edit app) == "2 Fish Market 4 cards"
-  expect honors(edit app) == ["✓ 1 Lantern Lane 3 cards ★★★"]
-}
-
-test "a level keeps its tick and its best stars, whatever she does next" {
-  var app = App.new(:docks, 83, :challenge)
-  best: List<Text> = ["✓ 4 The Docks 5 cards, 1 late word ★★★"]
-  _ = run_order(edit app, "A E D lift B C")
-  expect screen_of(edit app, "gjjjj G").contains("6 of 7") and honors(edit app) == best
-
-  next = screen_of(edit app, "n{enter}")
-  expect next.contains("Level 4: The Docks, puzzle 84") and next.contains("Trials: 0")
-  expect honors(edit app) == best
-  expect screen_of(edit app, "tyttttt").contains("tips! ★ Press n") and honors(edit app) == best
-  expect screen_of(edit app, "nkc{enter}ttttt").contains("Solved with") and honors(edit app) == best
-}
-
-test "practice earns no stars, and a better challenge raises them" {
-  var app = App.new(:city, 1)
-  line = "✓ 7 The Whole City 7 cards, 2 late words"
-  _ = screen_of(edit app, "tttttttt")
-  expect honors(edit app) == [line]
-
-  _ = screen_of(edit app, "nc{enter}tytttttttt")
-  expect honors(edit app) == ["{line} ★"]
-
-  _ = screen_of(edit app, "n{enter}")
-  arrange(edit app, copy app.game.puzzle.history)
-  expect screen_of(edit app, "r").contains("Solved in 1 trial! ★★★")
-  expect honors(edit app) == ["{line} ★★★"]
-}

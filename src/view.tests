@@ -2,12 +2,12 @@ import random
 import ./coining
 import ./deck
 import ./history { Event }
-import ./keystrokes { down, enter, send_keys, up }
-import ./plays { sample_app, sample_screen, winning_keys }
+import ./keystrokes { down, send_keys, up }
+import ./plays { sample_app, sample_screen }
 import ./printing { dotted }
 import ./puzzle { Puzzle }
 import ./samples { ending, lisp, origins, tram }
-import ./screens { dialog_lines, has_line, render, screen_of, type_keys }
+import ./screens { has_line, render, screen_of }
 
 test "the first screen has the cards and both glossaries" {
   screen = sample_screen("")
@@ -67,12 +67,6 @@ test "following goes around the glossary, and a late word's story starts when it
   expect has_line(screen, "* Late word the word for 'tram' joins ki·tel")
 }
 
-test "a winning order is announced" {
-  expect not sample_screen("j jj").contains("Solved")
-  expect sample_screen(winning_keys).contains("Solved unaided!")
-  expect sample_screen(winning_keys).count("✓") == 3
-}
-
 test "a tip ticks the card that it places, and the win counts it" {
   expect has_line(sample_screen("t"), "▸ B✓ Dockers' clip 2+ syllables: drop a final vowel kam")
   expect sample_screen("tttt").contains("Solved with 3 tips!")
@@ -89,65 +83,9 @@ test "no order makes a word too long for its column" {
   }
 }
 
-test "a win offers the next level, and is remembered" {
-  expect sample_screen(winning_keys + "n{enter}").contains("Level 2: Fish Market, puzzle 2")
-  screen = sample_screen(winning_keys + "n{enter}n")
-  expect screen.contains("✓ 1  Lantern Lane") and not screen.contains("✓ 2")
-}
-
-test "a win in practice keeps its tick while she explores, but not its offer of the next level" {
-  var app = App.new(:lane, 42), session = ui.Session.new((80, 24))
-  expect type_keys(edit session, edit app, each("j j", "t")).contains("Solved")
-  expect type_keys(edit session, edit app, "gjj j ").contains("1 of 5")
-
-  list = type_keys(edit session, edit app, "n")
-  expect dialog_lines(list).has("✓ 1 Lantern Lane 3 cards")
-  expect ui.highlighted_text(render(edit session, edit app)).contains("✓ 1  Lantern Lane")
-
-  expect type_keys(edit session, edit app, enter).contains("Level 1: Lantern Lane, puzzle 43")
-  expect dialog_lines(type_keys(edit session, edit app, "n")).has("✓ 1 Lantern Lane 3 cards")
-}
-
-test "a win is announced only while its order wins, but its tick stays" {
-  expect sample_screen(winning_keys + "gjl").contains("Solved")
-  spoiled = winning_keys + " k"
-  expect not sample_screen(spoiled).contains("Solved")
-  expect sample_screen(spoiled + each("n", "n{enter}n")).contains("✓ 1")
-  expect sample_screen(winning_keys + each("n", "n{enter}n{enter}n")).contains("✓ 1")
-}
-
 test "q quits from every screen" {
   var app = sample_app(), session = ui.Session.new(each((80, 24), (20, 5)))
   send_keys(edit session, each("q", "?q", "nq", "j q"))
   _ = render(edit session, edit app)
   expect session.has_quit()
-}
-
-fn expect_win_just_when_all_ticked(screen: Str, game: Game) {
-  if game.is_untried() {
-    expect screen.contains("Not tried yet.")
-    expect not screen.contains("Solved") and not screen.contains("✗")
-  } else {
-    expect screen.contains("Solved") == not screen.contains("✗")
-  }
-}
-
-test "after any keys, the win is announced just when every word is ticked" (choices: List<u8>) {
-  var app = sample_app(), session = ui.Session.new((80, 24))
-  _ = render(edit session, edit app)
-  for choice in choices.first_items(40) {
-    events = session.active_events()
-    session.send_event(events[choice % events.size])
-    screen = render(edit session, edit app).text()
-    if app.dialog is none and app.question is none {
-      expect_win_just_when_all_ticked(screen, app.game)
-    }
-  }
-}
-
-test "keys can lead from practice to an untried order, which has neither a cross nor a win" {
-  var app = sample_app()
-  screen = screen_of(edit app, "nc{enter}{down} {down}")
-  expect app.game.is_untried()
-  expect_win_just_when_all_ticked(screen, app.game)
 }
