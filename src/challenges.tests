@@ -1,4 +1,4 @@
-// Challenges, as the player sees them.
+// Challenges: what they hide, how their trials are counted, and the notebook.
 import random
 import extra/term_ui as ui
 import ./app { App }
@@ -140,12 +140,6 @@ test "the board takes no keys behind the notebook, and Esc changes nothing" {
   before = copy app
   _ = screen_of(edit app, "bkrtlcn?{escape}")
   expect app == before and app.game.is_holding and app.game.is_untried()
-}
-
-test "q quits from the notebook" {
-  var app = after_two_trials(), session = ui.Session.new((80, 24))
-  _ = type_keys(edit session, edit app, "bqy")
-  expect session.has_quit()
 }
 
 test "r and b do nothing in practice" {

@@ -2,6 +2,7 @@
 import random { Rng }
 import ./game { Kind }
 import ./keystrokes { down, enter, escape, left, right, send_keys, tab, up }
+import ./plays { after_two_trials, sample_app }
 import ./rude_spellings { rude_spellings }
 import ./screens {
   below_timeline, dialog_lines, frame_of, has_line, level_rows, order_on, render, screen_of,
@@ -13,6 +14,19 @@ fn is_asking(screen: Str) -> Bool { screen.contains("Press y to go ahead") }
 test "q quits at once from a puzzle that's just dealt" {
   var app = App.new(:docks, 83, :challenge), session = ui.Session.new((80, 24))
   _ = type_keys(edit session, edit app, "q")
+  expect session.has_quit()
+}
+
+test "with nothing to lose, q quits at once from the board, a dialog or a window that's too small" {
+  var app = sample_app(), session = ui.Session.new(each((80, 24), (20, 5)))
+  send_keys(edit session, each("q", "?q", "nq", "j q"))
+  _ = render(edit session, edit app)
+  expect session.has_quit()
+}
+
+test "q and y quit from the notebook" {
+  var app = after_two_trials(), session = ui.Session.new((80, 24))
+  _ = type_keys(edit session, edit app, "bqy")
   expect session.has_quit()
 }
 

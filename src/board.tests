@@ -1,13 +1,12 @@
+// What the timeline and the glossary show, as she steps, follows a word or takes a tip.
 import random
 import ./coining
 import ./deck
-import ./history { Event }
-import ./keystrokes { down, send_keys, up }
+import ./history { Card, Event }
+import ./keystrokes { down, up }
 import ./plays { sample_app, sample_screen }
-import ./printing { dotted }
-import ./puzzle { Puzzle }
 import ./samples { ending, lisp, origins, tram }
-import ./screens { has_line, render, screen_of }
+import ./screens { has_line, screen_of }
 
 test "the first screen has the cards and both glossaries" {
   screen = sample_screen("")
@@ -81,11 +80,4 @@ test "no order makes a word too long for its column" {
       expect word.size <= 11 and dotted(word).char_count() <= 19
     }
   }
-}
-
-test "q quits from every screen" {
-  var app = sample_app(), session = ui.Session.new(each((80, 24), (20, 5)))
-  send_keys(edit session, each("q", "?q", "nq", "j q"))
-  _ = render(edit session, edit app)
-  expect session.has_quit()
 }
