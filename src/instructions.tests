@@ -26,6 +26,12 @@ test "the instructions offer to scroll just when their end is out of sight" {
   expect screen.contains("scroll for more") == not screen.contains("practice and challenge.")
 }
 
+test "the instructions take 39 rows" {
+  var app = App.new(:lane, 42)
+  expect screen_of(edit app, "?", (80, 38)).contains(" How to play (↑↓ scroll for more) ─")
+  expect screen_of(edit app, "", (80, 39)).contains(" How to play ─")
+}
+
 test "the instructions open on every key, and go on to explain chances and challenges" {
   expect sample_screen("?").contains(each("choose a new puzzle", "run your order", "the notebook"))
   expect dialog_lines(sample_screen("?")).has("w follow the next word that's marked wrong (✗)")

@@ -14,6 +14,7 @@ pub const enter = "\r"
 pub const tab = "\t"
 pub const ctrl_c = "\x03"
 pub const ctrl_j = "\n"
+pub const ctrl_l = "\x0c"
 
 // The keys that act on the board, and open nothing but a tip's question.
 pub table Press | bytes: Str {

@@ -17,6 +17,21 @@ test "every level fits in 80 by 24" {
   expect screen.contains("q quit") and not screen.contains("…")
 }
 
+test "the board is spaced out only if there's room for all of its blank rows" {
+  (rows, blank_rows) = each((17, "13 14"), (18, "2 8 15"))
+  var app = App.new(:lane, 42)
+  lines = screen_of(edit app, "", (80, rows)).lines()
+  numbers = List.filled_by(rows, at => at + 1).filter(number => lines[number - 1].is_blank())
+  expect numbers.map(number => "{number}").join(" ") == blank_rows
+  expect lines[rows - 1].contains("q quit")
+}
+
+test "the board is centered in a wide window" {
+  (size, column) = each(((80, 17), 2), ((80, 18), 2), ((100, 18), 12))
+  var app = App.new(:lane, 42)
+  expect screen_of(edit app, "", size).starts_with(" ".repeat(column - 1) + "How the Slang")
+}
+
 test "a challenge needs the window that practice does, and names all of its keys there" {
   level = each(Level.all)
   rows = level_rows[Int(level)]

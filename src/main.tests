@@ -2,9 +2,12 @@
 import random
 import sockets { FakeSignals }
 import system { FakeEnv, FakeLog, FakeStdin, FakeStdout }
+import tasks
 import unix { FakeTerminal }
 import extra/tui
-import ./keystrokes { ctrl_c, ctrl_j, down, end, enter, escape, home, page_down, right, tab, up }
+import ./keystrokes {
+  ctrl_c, ctrl_j, ctrl_l, down, end, enter, escape, home, page_down, right, tab, up,
+}
 import ./screens { has_line, order_on }
 
 with Env = FakeEnv.new(),
@@ -62,6 +65,21 @@ test "play is practice, unless an option asks for a challenge" {
 test "a level that doesn't exist is refused" {
   Env.arguments = ["--level", each("0", "8")]
   expect main() == 2 and Log.lines.any(line => line.contains("--level must be 1 to 7"))
+}
+
+test "a puzzle number that's out of range is refused" {
+  Env.arguments = ["--puzzle", each("4294967296", "-1")]
+  expect main() == 2
+  expect Log.lines.any(line => line.contains("--puzzle must be from 0 to 4294967295"))
+}
+
+test "--help lists every option, and exits with status 0" {
+  Env.arguments = ["--help"]
+
+  // Reading the options ends the program, which would end the test too if it weren't in a task.
+  tasks.each_index(1, _ => { _ = main() })
+  expect tasks.Exit.quit.calls.map(call => call.args.code) == [0]
+  for option in ["--level", "--puzzle", "--challenge"] { expect Stdout.out.contains(option) }
 }
 
 const leave_full_screen = "\x1b[?1049l"
@@ -166,4 +184,20 @@ test "q and y quit with status 0, and Ctrl-C quits without asking or answering" 
   Stdin.after(1s, " j jr")
   Stdin.after(2s, keys)
   expect main() == status and Terminal.mode is :normal
+}
+
+test "q quits with status 0 and no question, once her order is back at the deal" {
+  run_as_written()
+  expect play("--puzzle 42", [" ", "jj jk ", "q"]) is none
+}
+
+test "Ctrl-L leaves a question open, and a digit says no" {
+  run_as_written()
+  keys: List<Str> = [" ", "j j", "nk", enter, "j jq", ctrl_l]
+  expect last_screen("--puzzle 42", keys)
+    .contains("You'd lose this puzzle's order, and your ticks.")
+
+  board = last_screen("--puzzle 42", keys + ["5"])
+  expect board.contains("puzzle 43") and not board.contains("╭")
+  expect order_on(board) == "B A C" and board.contains("↕ A") and board.contains("3 of 5")
 }

@@ -5,8 +5,8 @@ import ./keystrokes { down, enter, escape, left, right, send_keys, tab, up }
 import ./plays { after_two_trials, sample_app }
 import ./rude_spellings { rude_spellings }
 import ./screens {
-  below_timeline, dialog_lines, frame_of, has_line, level_rows, order_on, render, screen_of,
-  type_keys,
+  below_timeline, dialog_lines, frame_of, has_line, level_rows, not_tried, order_on, render,
+  screen_of, type_keys,
 }
 
 fn is_asking(screen: Str) -> Bool { screen.contains("Press y to go ahead") }
@@ -44,6 +44,17 @@ test "q asks before it throws away a puzzle that's under way" {
 
   _ = type_keys(edit session, edit app, "qy")
   expect session.has_quit()
+}
+
+test "an order that's back at the deal is nothing to lose, unless she has made a trial" {
+  var app = App.new(:lane, 42), session = ui.Session.new((80, 24))
+  expect order_on(type_keys(edit session, edit app, "jj jk ")) == "A B C"
+  expect not is_asking(type_keys(edit session, edit app, "q")) and session.has_quit()
+
+  var challenge = App.new(:lane, 42, :challenge)
+  board = screen_of(edit challenge, "jj jrbk{enter}")
+  expect order_on(board) == "A B C" and board.contains("Trials: 1")
+  expect is_asking(screen_of(edit challenge, "q"))
 }
 
 test "the list of levels asks before it replaces a puzzle that's under way" {
@@ -159,6 +170,20 @@ test "in a window that's too small, q quits at once, and no other key answers a 
   send_keys(edit session, keys)
   _ = render(edit session, edit app)
   expect app == before and session.has_quit() == keys.ends_with("q")
+}
+
+test "a question waits while the window is too small, and can be answered once it has grown" {
+  var app = App.new(:lane, 42, :challenge), session = ui.Session.new((80, 24))
+  expect is_asking(type_keys(edit session, edit app, "t"))
+  session.resize((79, 24))
+  _ = type_keys(edit session, edit app, "y")
+
+  session.resize((80, 24))
+  grown = type_keys(edit session, edit app, "")
+  expect is_asking(grown) and grown.contains("Trials: 0")
+
+  tipped = type_keys(edit session, edit app, "y")
+  expect order_on(tipped) == "B✓ A C" and has_line(tipped, not_tried)
 }
 
 test "yes doesn't start a level that the window has become too short for" {

@@ -4,7 +4,7 @@ import ./app { App }
 import ./game { Game }
 import ./keystrokes { down, enter, escape, send_keys }
 import ./plays { arrange, run_order, sample_app, sample_screen, winning_keys }
-import ./screens { dialog_lines, render, screen_of, type_keys }
+import ./screens { dialog_lines, order_on, render, screen_of, type_keys }
 
 test "a winning order is announced" {
   expect not sample_screen("j jj").contains("Solved")
@@ -15,6 +15,17 @@ test "a winning order is announced" {
 test "a win is announced only while its order wins" {
   expect sample_screen(winning_keys + "gjl").contains("Solved")
   expect not sample_screen(winning_keys + " k").contains("Solved")
+}
+
+test "a tip after a win is counted in practice, but not in a challenge" {
+  var practice = App.new(:lane, 42), challenge = App.new(:lane, 42, :challenge)
+  expect screen_of(edit practice, "j j").contains("Solved unaided!")
+  expect order_on(screen_of(edit practice, " j ")) == "B C A"
+  expect screen_of(edit practice, "t").contains("Solved with 1 tip!")
+
+  tipped = screen_of(edit challenge, "j jr j t")
+  expect order_on(tipped) == "B✓ A✓ C" and not tipped.contains("╭")
+  expect tipped.contains("Solved in 1 trial! ★★★")
 }
 
 fn expect_win_just_when_all_ticked(screen: Str, game: Game) {
@@ -115,6 +126,17 @@ test "a level keeps its tick and its best stars, whatever she does next" {
   expect honors(edit app) == best
   expect screen_of(edit app, "tyttttt").contains("tips! ★ Press n") and honors(edit app) == best
   expect screen_of(edit app, "nkc{enter}ttttt").contains("Solved with") and honors(edit app) == best
+}
+
+test "a worse challenge doesn't lower a level's stars, even once she has moved on from it" {
+  var app = App.new(:lane, 42, :challenge)
+  _ = run_order(edit app, "A C B")
+  expect run_order(edit app, "B A C").contains("Solved in 2 trials! ★★ Press n")
+
+  worse = screen_of(edit app, "nk{enter}tytt")
+  expect worse.contains("puzzle 43") and worse.contains("Solved in 2 trials with 2 tips! ★ Press n")
+  expect screen_of(edit app, "nk{enter}").contains("puzzle 44")
+  expect honors(edit app) == ["✓ 1 Lantern Lane 3 cards ★★"]
 }
 
 test "practice earns no stars, and a better challenge raises them" {
