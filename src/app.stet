@@ -30,17 +30,21 @@ pub fn App.new(level: Level, seed: u32, kind: Kind = :practice) -> App {
 // A tick outlasts its winning order.
 pub fn App.has_solved(self, level: Level) -> Bool {
   claim if @game.counts_trials() { result == @solved.has(level) }
-  claim if level == @level and @game.score is not none { result }
-  claim if level == @level and @game.has_been_won() { result }
+  claim if level == @level and @game.score() is not none { result }
+  claim if level == @level and @game.is_puzzle_won { result }
 
-  @solved.has(level) or (level == @level and @game.has_been_won())
+  @solved.has(level) or (level == @level and @game.is_puzzle_won)
 }
 
 pub fn App.has_ticks(self) -> Bool { Level.all.any(level => @has_solved(level)) }
 
 pub fn App.best_stars(self, level: Level) -> Stars {
   earlier = @stars.get(level) else 0
-  if level == @level and @game.score is some(score) { max(earlier, score.stars()) } else { earlier }
+  if level == @level and @game.score() is some(score) {
+    max(earlier, score.stars())
+  } else {
+    earlier
+  }
 }
 
 // After a win, the next level is offered. The last one has no end of puzzles.
@@ -49,7 +53,7 @@ pub fn App.open_levels(edit self) {
   claim if @game.counts_trials() { @dialog == :levels(@level, :challenge) }
 
   next = Level.all.get(Int(@level) + 1) else @level
-  @dialog = :levels(if @game.is_won() { next } else { @level }, @game.kind)
+  @dialog = :levels(if @game.order_wins() { next } else { @level }, @game.kind)
 }
 
 // Only a challenge has a notebook. It opens on the newest line.

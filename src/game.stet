@@ -11,9 +11,9 @@ pub type Kind = practice | challenge
 // the last of those is the one that she can pick up. `followed` is the position of the word whose
 // whole story is shown. Tips have told her the first `revealed` events of the real history.
 //
-// In a challenge, `notebook` has the orders that she has tried, oldest first, and `score` is set
-// when one of them wins. `has_left_a_win` is set once she has carried a row out of an order that
-// won.
+// `is_puzzle_won` stays true whatever she does with her order afterward. In a challenge, `notebook`
+// has the orders that she has tried, oldest first. It and `tips_taken` make up her score, so both
+// stop at the win. Practice has no score, and goes on counting tips.
 pub type Game {
   pub readonly puzzle: Puzzle,
   pub readonly kind: Kind,
@@ -24,8 +24,7 @@ pub type Game {
   pub readonly tips_taken: Size = 0,
   revealed: Size = 0,
   pub readonly notebook: List<List<Event>>,
-  pub readonly score: Score? = none,
-  has_left_a_win: Bool = false,
+  pub readonly is_puzzle_won: Bool = false,
 }
   // No card or late word is ever lost or doubled.
   claim is_permutation(@timeline, @puzzle.history)
@@ -35,28 +34,30 @@ pub type Game {
   claim every method { @puzzle == old @puzzle }
   claim every method { @kind == old @kind }
   // With nothing held, only a tip or the notebook changes the order.
-  claim every method except [take_tip, bring_back] {
+  claim every pub method except [take_tip, bring_back] {
     if not old @is_holding { @timeline == old @timeline }
   }
   // The notebook starts with the deal, and has whole orders, once each.
   claim @notebook.size >= 1 and @notebook[0] == @puzzle.dealt
   claim every order in @notebook { is_permutation(order, @puzzle.history) }
   claim every at, order in @notebook { not @notebook[..at].has(order) }
-  // She has a score just when she has run a winning order, and that was her last trial.
+  // A challenge is won just when she has run a winning order, and that was her last trial.
   claim every at, order in @notebook {
-    reproduces(order, @puzzle.entries) == (@score is not none and at == @notebook.size - 1)
+    reproduces(order, @puzzle.entries)
+      == (@kind is :challenge and @is_puzzle_won and at == @notebook.size - 1)
   }
-  claim if @score is some(score) { @kind is :challenge and score.trials == @notebook.size - 1 }
   // Nothing but a run, or the one that a tip begins with, costs a trial or wins a challenge.
-  claim every method except [run, take_tip] { @notebook == old @notebook and @score == old @score }
+  claim every pub method except [run, take_tip] {
+    @notebook == old @notebook and @score() == (old self).score()
+  }
   claim every method except [take_tip] { @tips_taken == old @tips_taken }
   // A win is hers at once and for good, and only an order that wins gives her one.
-  claim every method { @has_been_won() == ((old self).has_been_won() or @is_won()) }
-  claim if @has_left_a_win { @kind is :practice or @score is not none }
+  claim if @kind is :practice and reproduces(@timeline, @puzzle.entries) { @is_puzzle_won }
+  claim every method { @is_puzzle_won == (old @is_puzzle_won or @order_wins()) }
   // Nothing is counted in practice, and a challenge's result is fixed at the win.
   claim every method {
-    if old @kind == :practice or old @score is not none {
-      @notebook == old @notebook and @score == old @score
+    if old @kind == :practice or old @is_puzzle_won {
+      @notebook == old @notebook and @score() == (old self).score()
     }
   }
 
@@ -103,9 +104,9 @@ spec fn has_run(before: Game, after: Game) -> Bool {
 
   is_noted
     and if reproduces(before.timeline, before.puzzle.entries) {
-      after.score is some(score) and score.tips == before.tips_taken
+      after.score() is some(score) and score.tips == before.tips_taken
     } else {
-      after.score is none
+      after.score() is none
     }
 }
 
@@ -123,7 +124,7 @@ pub fn Game.new(take puzzle: Puzzle, kind: Kind = :practice) -> Game {
   claim result.puzzle == old puzzle and result.timeline == result.puzzle.dealt
   claim not reproduces(result.timeline, result.puzzle.entries)
   claim result.kind == kind and result.trials() == 0 and result.tips_taken == 0
-  claim not result.has_been_won()
+  claim not result.is_puzzle_won
 
   Game { kind, timeline: puzzle.dealt, notebook: [puzzle.dealt], puzzle }
 }
@@ -133,7 +134,7 @@ pub fn Game.counts_trials(self) -> Bool {
   claim result
     == (@kind is :challenge and every order in @notebook { not reproduces(order, @puzzle.entries) })
 
-  @kind is :challenge and @score is none
+  @kind is :challenge and not @is_puzzle_won
 }
 
 // The deal is free.
@@ -142,18 +143,24 @@ pub fn Game.trials(self) -> Size { @notebook.size - 1 }
 // Tells whether the results of her order have to be kept from her.
 pub fn Game.is_untried(self) -> Bool { @counts_trials() and not @notebook.has(@timeline) }
 
-pub fn Game.is_won(self) -> Bool {
+// Tells whether her order wins as it stands. In a challenge, she has to have run a winning order.
+pub fn Game.order_wins(self) -> Bool {
   claim result == (reproduces(@timeline, @puzzle.entries) and not @is_untried())
+  claim if result { @is_puzzle_won }
 
   not @counts_trials() and @puzzle.is_solved_by(@timeline)
 }
 
-// This stays true while she explores, and `is_won` doesn't.
-pub fn Game.has_been_won(self) -> Bool {
-  claim if @is_won() or @score is not none { result }
-  claim if @counts_trials() { not result }
+// Only a challenge has a score, once it's won.
+pub fn Game.score(self) -> Score? {
+  claim (result is not none) == (@kind is :challenge and @is_puzzle_won)
+  claim if result is some(score) {
+    score.trials == @notebook.size - 1 and score.tips == @tips_taken
+  }
 
-  @score is not none or @has_left_a_win or @is_won()
+  if @kind is :practice or not @is_puzzle_won { return none }
+
+  Score { trials: @trials(), tips: @tips_taken }
 }
 
 // Tells whether leaving the puzzle would cost her some work.
@@ -161,7 +168,7 @@ pub fn Game.is_under_way(self) -> Bool {
   // It gives away nothing about an order that she hasn't run.
   claim if @is_untried() { result }
 
-  not @has_been_won() and (@timeline != @puzzle.dealt or @trials() > 0 or @tips_taken > 0)
+  not @is_puzzle_won and (@timeline != @puzzle.dealt or @trials() > 0 or @tips_taken > 0)
 }
 
 // The event at the current step, or none at the earlier glossary.
@@ -170,6 +177,22 @@ pub fn Game.current_event(self) -> read Event? { @timeline.get(@step - 1) }
 // What the current step does to a word.
 pub fn Game.effect_on(self, origin: Origin) -> Effect {
   effects.effect_at(@step, @timeline, origin)
+}
+
+// Makes this her order, and lets her see what it does. This is the one place where a puzzle is won.
+fn Game.try_order(edit self, take order: List<Event>) {
+  proved require is_permutation(order, @puzzle.history)
+
+  if @counts_trials() { @notebook.push_unique(order) }
+  if @puzzle.is_solved_by(order) { @is_puzzle_won = true }
+  @timeline = order
+}
+
+// A new order is tried at once, unless that would cost her a trial.
+fn Game.rearrange(edit self, take order: List<Event>) {
+  proved require is_permutation(order, @puzzle.history)
+
+  if @counts_trials() { @timeline = order } else { @try_order(order) }
 }
 
 pub fn Game.pick_up_or_put_down(edit self) {
@@ -199,11 +222,12 @@ pub fn Game.move(edit self, direction: Direction) {
   if not first <= next <= @timeline.size { return }
 
   if @is_holding {
-    if @is_won() { @has_left_a_win = true }
-    @timeline.swap(@step - 1, next - 1)
+    var order = copy @timeline
+    order.swap(@step - 1, next - 1)
+    @rearrange(order)
 
     // She lets go at a win, so that one key too many can't spoil it.
-    if @is_won() { @is_holding = false }
+    if @order_wins() { @is_holding = false }
   }
 
   @step = next
@@ -236,6 +260,8 @@ pub fn Game.move_to_end(edit self, direction: Direction) {
       passes_no_win(old self, self)
     }
 
+    // She can't win and still be holding the row.
+    invariant if @is_holding == was_holding { @is_puzzle_won == old @is_puzzle_won }
     invariant if @is_holding != was_holding {
       reproduces(@timeline, @puzzle.entries)
     } else if direction is :later {
@@ -292,15 +318,12 @@ pub fn Game.run(edit self) {
   claim @timeline == old @timeline and @step == old @step and @followed == old @followed
 
   // She always gets to see the results, and a right order always wins.
-  claim not @is_untried() and @is_won() == reproduces(@timeline, @puzzle.entries)
+  claim not @is_untried() and @order_wins() == reproduces(@timeline, @puzzle.entries)
 
   if not @counts_trials() { return }
 
   @is_holding = false
-  if @notebook.has(@timeline) { return }
-
-  if @puzzle.is_solved_by(@timeline) { @score = Score { trials: @trials() + 1, tips: @tips_taken } }
-  @notebook.push(@timeline)
+  if @is_untried() { @try_order(@timeline) }
 }
 
 // Goes back to the order on this line of a challenge's notebook.
@@ -335,24 +358,29 @@ pub fn Game.take_tip(edit self) {
     any from in 1..=@timeline.size { is_carried(old @timeline, from, @timeline, @step) }
   }
 
-  // It runs the order that she had, and not the one that it makes. It's counted if it moves a row.
+  // It runs the order that she had, and not the one that it makes.
   claim if (old self).counts_trials() { has_run(old self, self) }
-  claim @tips_taken == old @tips_taken + if was_right { 0 } else { 1 }
+
+  // It's counted if it moves a row, unless she already has her score.
+  claim @tips_taken
+    == old @tips_taken + if was_right or (old self).score() is not none { 0 } else { 1 }
 
   @run()
-  if @is_won() { return }
+  if @order_wins() { return }
 
   real = @puzzle.history
   var place = 0
   while @timeline[place] == real[place] { place += 1 }
 
   from = @timeline[place..].find(real[place]) else panic("the timeline has every event")
-  event = @timeline.remove(place + from)
-  @timeline.insert(place, event)
+  var order = copy @timeline
+  event = order.remove(place + from)
+  order.insert(place, event)
+  @rearrange(order)
   @step = place + 1
   @is_holding = false
   @revealed = max(@revealed, place + 1)
-  @tips_taken += 1
+  if @score() is none { @tips_taken += 1 }
 }
 
 // Tells whether a tip has vouched for the event at this step, where it now stands.

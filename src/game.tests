@@ -38,14 +38,14 @@ test "an event that's held moves along until it's put down" {
 }
 
 test "a win puts the card down" {
-  expect not after("d.dd").is_won()
+  expect not after("d.dd").order_wins()
   game = after("d.ddduu")
-  expect game.is_won() and not game.is_holding and game.step == 2
+  expect game.order_wins() and not game.is_holding and game.step == 2
 }
 
 test "an order that isn't the real one wins too" {
   expect after("ddd.uu.d.dd").timeline == [lisp, clip, tram, ending]
-  expect after("ddd.uu.d.dd").is_won()
+  expect after("ddd.uu.d.dd").order_wins()
 }
 
 test "carrying an event to an end stops at a win" {
@@ -77,11 +77,11 @@ test "a run costs a trial only if its order is new" {
 
 test "in a challenge, a right order is carried on, and wins only when it's run" {
   right = after("d.D", :challenge)
-  expect right.timeline == right.puzzle.history and right.is_holding and not right.is_won()
+  expect right.timeline == right.puzzle.history and right.is_holding and not right.order_wins()
   expect after("d.dd.d.U", :challenge).timeline == [tram, clip, lisp, ending]
 
   won = after("d.Dr", :challenge)
-  expect won.is_won() and won.score == Score { trials: 1, tips: 0 }
+  expect won.order_wins() and won.score() == Score { trials: 1, tips: 0 }
 }
 
 test "a tip runs the order that she had, and not the one that it makes" {
@@ -89,15 +89,15 @@ test "a tip runs the order that she had, and not the one that it makes" {
 
   game = after("ttt", :challenge)
   expect game.timeline == game.puzzle.history and game.is_untried() and game.trials() == 2
-  expect after(each("tttr", "tttt"), :challenge).score == Score { trials: 3, tips: 3 }
+  expect after(each("tttr", "tttt"), :challenge).score() == Score { trials: 3, tips: 3 }
 }
 
 test "a won challenge plays as practice does, and keeps its result" {
   keys = each(".u", ".ur", ".UD", ".Ut", ".Uttt", ".t")
   (game, practice) = (after("d.Dr{keys}", :challenge), after("d.D{keys}"))
   expect game.timeline == practice.timeline and game.is_holding == practice.is_holding
-  expect game.is_won() == practice.is_won() and not game.is_untried()
-  expect game.trials() == 1 and game.score == Score { trials: 1, tips: 0 }
+  expect game.order_wins() == practice.order_wins() and not game.is_untried()
+  expect game.trials() == 1 and game.score() == Score { trials: 1, tips: 0 }
 }
 
 test "a run does nothing in practice" {
@@ -119,5 +119,5 @@ test "whatever she has done, tips lead to a win" (actions: List<Action>, seed: u
   }
 
   for _ in 1..game.timeline.size { game.take_tip() }
-  expect game.is_won()
+  expect game.order_wins()
 }

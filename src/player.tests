@@ -186,7 +186,7 @@ test "the screen follows a plain model of the keys, at every level" {
     send_keys(edit session, press.bytes)
     player.press(press)
     expect_shows(render(edit session, edit app).text(), player)
-    has_won = has_won or app.game.is_won()
+    has_won = has_won or app.game.order_wins()
   }
 
   expect has_won

@@ -301,7 +301,7 @@ test "whatever she presses, she's asked just when she'd lose something, and no c
     if session.has_quit() { (app, session) = (copy before, ui.Session.new(short_window)) }
 
     if app.seed != before.seed { wins.has_won_this = false }
-    if app.game.is_won() {
+    if app.game.order_wins() {
       wins.has_won_this = true
       wins.levels.add(app.level)
     }

@@ -70,7 +70,7 @@ fn status(game: Game) {
 
   ui.label(summary, style: Style { color: :yellow })
   ui.row(() => {
-    if game.is_won() {
+    if game.order_wins() {
       ui.label("{announcement(game)} Press n for more.", style: Style { color: :green, bold: true })
     } else if not game.is_untried() {
       matching = game.puzzle.count_explained(game.timeline)
@@ -84,7 +84,7 @@ fn status(game: Game) {
 }
 
 fn announcement(game: Game) -> Text {
-  if game.score is some(score) {
+  if game.score() is some(score) {
     help = if score.tips == 0 { "" } else { " {with_tips(score.tips)}" }
     "Solved in {score.trials.with_noun("trial", "trials")}{help}! {"★".repeat(score.stars())}"
   } else {
