@@ -1,7 +1,8 @@
 // The state of the interface: which puzzle is in play, and what the player is looking at.
-import ./game { Game, Kind }
+import ./game { Direction, Game, Kind }
 import ./generator { Level }
 import ./layout
+import ./puzzle { Puzzle }
 import ./score { Stars }
 
 // `levels` and `notebook` hold the line that's highlighted. The kind is for the next puzzle.
@@ -10,40 +11,101 @@ pub type Dialog = help | levels(Level, Kind) | notebook(Size)
 // Something that would cost her, and waits for her yes. It's asked on top of any dialog.
 pub type Question = quit | start(Level, Kind) | tip
 
-// `solved` has the levels at which she has won and moved on, since the program started, and `stars`
-// has the best of her challenges among those wins.
+// What she can do to the puzzle in play. Each is the method of Game that has its name.
+pub type Action =
+  | move(Direction)
+  | move_to_end(Direction)
+  | pick_up_or_put_down
+  | follow_another(distance: Int)
+  | follow_next_wrong
+  | run
+  | bring_back(number: Size)
+  | take_tip
+
+// `ticks` has each level at which she has won since the program started, this puzzle included, with
+// her best stars there. A win in practice earns none.
 pub type App {
   pub readonly level: Level,
   pub readonly seed: u32,
-  pub game: Game,
+  pub readonly game: Game,
   pub dialog: Dialog? = none,
   pub readonly question: Question? = none,
   pub readonly has_quit: Bool = false,
-  solved: Set<Level> = Set(),
-  stars: Map<Level, Stars> = Map(),
+  ticks: Map<Level, Stars> = Map(),
 }
+  // A win is recorded at once.
+  claim if @game.is_puzzle_won { @ticks.has(@level) }
+  claim if @game.score() is some(score) {
+    @ticks.get(@level) is some(best) and best >= score.stars()
+  }
+  // Only a win ticks a level, and nothing takes a tick away.
+  claim every method {
+    every level: Level {
+      @ticks.has(level) == ((old @ticks).has(level) or (level == @level and @game.is_puzzle_won))
+    }
+  }
+  // A level has the best stars that she has earned there.
+  claim every method {
+    every level: Level {
+      stars_in(@ticks, level)
+        == if level == @level and @game.score() is some(score) {
+          max(stars_in(old @ticks, level), score.stars())
+        } else {
+          stars_in(old @ticks, level)
+        }
+    }
+  }
+
+spec fn stars_in(ticks: Map<Level, Stars>, level: Level) -> Int { ticks.get(level) else 0 }
 
 pub fn App.new(level: Level, seed: u32, kind: Kind = :practice) -> App {
-  App { level, seed, game: Game.new(generator.generate(level, seed), kind) }
+  App.with_puzzle(generator.generate(level, seed), level, seed, kind)
 }
 
-// A tick outlasts its winning order.
+// Tests use this to play a puzzle that no number gives.
+pub fn App.with_puzzle(
+  take puzzle: Puzzle,
+  level: Level,
+  seed: u32,
+  kind: Kind = :practice,
+) -> App {
+  claim not result.has_ticks()
+
+  App { level, seed, game: Game.new(puzzle, kind) }
+}
+
 pub fn App.has_solved(self, level: Level) -> Bool {
-  claim if @game.counts_trials() { result == @solved.has(level) }
-  claim if level == @level and @game.score() is not none { result }
+  claim result == @ticks.has(level)
   claim if level == @level and @game.is_puzzle_won { result }
 
-  @solved.has(level) or (level == @level and @game.is_puzzle_won)
+  @ticks.has(level)
 }
 
-pub fn App.has_ticks(self) -> Bool { Level.all.any(level => @has_solved(level)) }
+pub fn App.has_ticks(self) -> Bool { not @ticks.is_empty() }
 
 pub fn App.best_stars(self, level: Level) -> Stars {
-  earlier = @stars.get(level) else 0
-  if level == @level and @game.score() is some(score) {
-    max(earlier, score.stars())
-  } else {
-    earlier
+  claim result == stars_in(@ticks, level)
+
+  @ticks.get(level) else 0
+}
+
+// The puzzle in play changes only here, so this is the one place where a tick or a star is earned.
+pub fn App.play(edit self, action: Action) {
+  match action {
+    :move(direction) => @game.move(direction)
+    :move_to_end(direction) => @game.move_to_end(direction)
+    :pick_up_or_put_down => @game.pick_up_or_put_down()
+    :follow_another(distance) => @game.follow_another(distance)
+    :follow_next_wrong => @game.follow_next_wrong()
+    :run => @game.run()
+    :bring_back(number) => @game.bring_back(number)
+    :take_tip => @game.take_tip()
+  }
+
+  if @game.is_puzzle_won {
+    stars = if @game.score() is some(score) { score.stars() } else { 0 }
+    edit best = @ticks.get_or_insert(@level, stars)
+    best = max(best, stars)
   }
 }
 
@@ -97,7 +159,7 @@ pub fn App.request_tip(edit self) {
     @question == old @question
   }
 
-  if @game.counts_trials() and @game.tips_taken == 0 { @question = :tip } else { @game.take_tip() }
+  if @game.counts_trials() and @game.tips_taken == 0 { @question = :tip } else { @play(:take_tip) }
 }
 
 // The window may have shrunk since she was asked.
@@ -106,7 +168,7 @@ pub fn App.say_yes(edit self, window_rows: Size) {
     none => {}
     some(:quit) => @has_quit = true
     some(:start(level, kind)) => @start(level, kind, window_rows)
-    some(:tip) => @game.take_tip()
+    some(:tip) => @play(:take_tip)
   }
 }
 
@@ -140,7 +202,5 @@ fn App.start(edit self, level: Level, kind: Kind, window_rows: Size) {
 
   if window_rows < layout.rows_for_level(level) { return }
 
-  if @has_solved(@level) { @solved.add(@level) }
-  @stars[@level] = @best_stars(@level)
-  self = App { ..App.new(level, @seed +% 1, kind), solved: @solved, stars: @stars }
+  self = App { ..App.new(level, @seed +% 1, kind), ticks: @ticks }
 }

@@ -4,7 +4,7 @@ import ./coining
 import ./deck
 import ./history { Card, Event }
 import ./keystrokes { down, up }
-import ./plays { sample_app, sample_screen }
+import ./plays { app_playing, sample_screen }
 import ./samples { ending, lisp, origins, tram }
 import ./screens { has_line, screen_of }
 
@@ -19,8 +19,7 @@ test "the first screen has the cards and both glossaries" {
 test "every card's row has its own name and its whole text" {
   card = each(deck.all_cards)
   history = [Event.change(card), tram, ending]
-  var app = sample_app()
-  app.game = Game.new(Puzzle.from_history(origins, history) else panic("it's a puzzle"))
+  var app = app_playing(Puzzle.from_history(origins, history) else panic("it's a puzzle"))
 
   // The late word is followed, since it has no story to show beside the cards.
   rows = screen_of(edit app, "h").lines().map(line => line.words().list().join(" "))
@@ -43,9 +42,8 @@ test "a step shows the chances that it creates and destroys" {
   expect has_line(sample_screen("G kkk j"), "A changes 2 words. Chances created: +B.")
   expect has_line(sample_screen("G kkk jj"), "B changes 3 words.")
 
-  var app = App.new(:lane, 1)
   flip: Event = :change(Card { name: "Alley flip", fashion: :swap_both_syllables })
-  app.game = Game.new(Puzzle.from_history(origins[..1], [lisp, flip]) else panic("it's a puzzle"))
+  var app = app_playing(Puzzle.from_history(origins[..1], [lisp, flip]) else panic("it's a puzzle"))
   flipped = screen_of(edit app, "j")
   expect has_line(flipped, "» bread kami kami → mika -B mika misa ✗")
   expect has_line(flipped, "A changes 1 word. Chances destroyed: -B.")

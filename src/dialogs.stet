@@ -147,7 +147,7 @@ fn notebook(edit app: App, highlighted: Size, window_rows: Size) {
     ui.label("")
     ui.label(" ↑↓ choose  Enter bring back  Esc close  q quit", style: muted)
     if is_space_or_enter_pressed() {
-      app.game.bring_back(number)
+      app.play(:bring_back(number))
       app.dialog = none
     }
 

@@ -1,18 +1,17 @@
 // Games to start from, and ways to play them by keys, which several subjects' tests share.
 // From the deal, these carry the first card to the end, which wins the sample.
 import ./app { App }
-import ./game { Game }
 import ./history { Event }
+import ./puzzle { Puzzle }
 import ./samples { sample_puzzle }
 import ./screens { screen_of }
 
 pub const winning_keys = "j jjj"
 
-pub fn sample_app() -> App {
-  var app = App.new(:lane, 1)
-  app.game = Game.new(sample_puzzle())
-  app
-}
+// Practice with this puzzle, which stands in for level 1, puzzle 1.
+pub fn app_playing(puzzle: Puzzle) -> App { App.with_puzzle(puzzle, :lane, 1) }
+
+pub fn sample_app() -> App { app_playing(sample_puzzle()) }
 
 pub fn sample_screen(keys: Str, size: (Int, Int) = (80, 24)) -> Text {
   var app = sample_app()

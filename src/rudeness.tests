@@ -1,11 +1,10 @@
 // No rude spelling reaches the screen.
 import extra/term_ui as ui
 import ./app { App }
-import ./game { Game }
 import ./generator
 import ./history { Origin }
 import ./keystrokes { send_keys }
-import ./plays { sample_app }
+import ./plays { app_playing }
 import ./puzzle { Puzzle }
 import ./rude_spellings { rude_spellings }
 import ./samples { clip, ending, lisp, origins, tram }
@@ -44,8 +43,7 @@ test "a puzzle that's rude only between its glossaries is kept, and that word is
 
 // Follows each word through every step. Dots between syllables don't hide anything from a reader.
 fn expect_nothing_rude(puzzle: Puzzle) {
-  var app = sample_app(), session = ui.Session.new((80, 24))
-  app.game = Game.new(puzzle)
+  var app = app_playing(puzzle), session = ui.Session.new((80, 24))
   for _ in puzzle.entries {
     for _ in 0..=puzzle.dealt.size {
       screen = render(edit session, edit app).text().replace("·", "")

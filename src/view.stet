@@ -45,15 +45,15 @@ fn play(edit app: App) {
     ui.spacer()
   })
 
-  if is_either_pressed(:up, :char('k')) { app.game.move(:earlier) }
-  if is_either_pressed(:down, :char('j')) { app.game.move(:later) }
-  if is_either_pressed(:home, :char('g')) { app.game.move_to_end(:earlier) }
-  if is_either_pressed(:end, :char('G')) { app.game.move_to_end(:later) }
-  if is_either_pressed(:left, :char('h')) { app.game.follow_another(-1) }
-  if is_either_pressed(:right, :char('l')) { app.game.follow_another(1) }
-  if ui.is_pressed(:char('w')) { app.game.follow_next_wrong() }
-  if is_space_or_enter_pressed() { app.game.pick_up_or_put_down() }
-  if ui.is_pressed(:char('r')) { app.game.run() }
+  if is_either_pressed(:up, :char('k')) { app.play(:move(:earlier)) }
+  if is_either_pressed(:down, :char('j')) { app.play(:move(:later)) }
+  if is_either_pressed(:home, :char('g')) { app.play(:move_to_end(:earlier)) }
+  if is_either_pressed(:end, :char('G')) { app.play(:move_to_end(:later)) }
+  if is_either_pressed(:left, :char('h')) { app.play(:follow_another(-1)) }
+  if is_either_pressed(:right, :char('l')) { app.play(:follow_another(1)) }
+  if ui.is_pressed(:char('w')) { app.play(:follow_next_wrong) }
+  if is_space_or_enter_pressed() { app.play(:pick_up_or_put_down) }
+  if ui.is_pressed(:char('r')) { app.play(:run) }
   if ui.is_pressed(:char('t')) { app.request_tip() }
   if ui.is_pressed(:char('b')) { app.open_notebook() }
   if ui.is_pressed(:char('n')) { app.open_levels() }
