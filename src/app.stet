@@ -1,4 +1,5 @@
-// The state of the interface: which puzzle is in play, and what the player is looking at.
+// The state of the interface: which puzzle is in play, and what the player is looking at. The
+// screens read its fields, and change it only by its methods.
 import ./game { Direction, Game, Kind }
 import ./generator { Level }
 import ./layout
@@ -28,7 +29,7 @@ pub type App {
   pub readonly level: Level,
   pub readonly seed: u32,
   pub readonly game: Game,
-  pub dialog: Dialog? = none,
+  pub readonly dialog: Dialog? = none,
   pub readonly question: Question? = none,
   pub readonly has_quit: Bool = false,
   ticks: Map<Level, Stars> = Map(),
@@ -41,22 +42,21 @@ pub type App {
   // Only a win ticks a level, and nothing takes a tick away.
   claim every method {
     every level: Level {
-      @ticks.has(level) == ((old @ticks).has(level) or (level == @level and @game.is_puzzle_won))
+      @has_solved(level)
+        == ((old self).has_solved(level) or (level == @level and @game.is_puzzle_won))
     }
   }
   // A level has the best stars that she has earned there.
   claim every method {
     every level: Level {
-      stars_in(@ticks, level)
+      @best_stars(level)
         == if level == @level and @game.score() is some(score) {
-          max(stars_in(old @ticks, level), score.stars())
+          max((old self).best_stars(level), score.stars())
         } else {
-          stars_in(old @ticks, level)
+          (old self).best_stars(level)
         }
     }
   }
-
-spec fn stars_in(ticks: Map<Level, Stars>, level: Level) -> Int { ticks.get(level) else 0 }
 
 pub fn App.new(level: Level, seed: u32, kind: Kind = :practice) -> App {
   App.with_puzzle(generator.generate(level, seed), level, seed, kind)
@@ -75,7 +75,6 @@ pub fn App.with_puzzle(
 }
 
 pub fn App.has_solved(self, level: Level) -> Bool {
-  claim result == @ticks.has(level)
   claim if level == @level and @game.is_puzzle_won { result }
 
   @ticks.has(level)
@@ -83,11 +82,7 @@ pub fn App.has_solved(self, level: Level) -> Bool {
 
 pub fn App.has_ticks(self) -> Bool { not @ticks.is_empty() }
 
-pub fn App.best_stars(self, level: Level) -> Stars {
-  claim result == stars_in(@ticks, level)
-
-  @ticks.get(level) else 0
-}
+pub fn App.best_stars(self, level: Level) -> Stars { @ticks.get(level) else 0 }
 
 // The puzzle in play changes only here, so this is the one place where a tick or a star is earned.
 pub fn App.play(edit self, action: Action) {
@@ -109,6 +104,8 @@ pub fn App.play(edit self, action: Action) {
   }
 }
 
+pub fn App.open_help(edit self) { @dialog = :help }
+
 // After a win, the next level is offered. The last one has no end of puzzles.
 pub fn App.open_levels(edit self) {
   // The offer doesn't give away an order that she hasn't run.
@@ -118,10 +115,24 @@ pub fn App.open_levels(edit self) {
   @dialog = :levels(if @game.order_wins() { next } else { @level }, @game.kind)
 }
 
+pub fn App.highlight_level(edit self, level: Level) {
+  some(:levels(_, kind)) = @dialog else panic("the list of levels is open")
+  @dialog = :levels(level, kind)
+}
+
+pub fn App.switch_next_kind(edit self) {
+  some(:levels(level, kind)) = @dialog else panic("the list of levels is open")
+  @dialog = :levels(level, if kind is :practice { :challenge } else { :practice })
+}
+
 // Only a challenge has a notebook. It opens on the newest line.
 pub fn App.open_notebook(edit self) {
   if @game.kind is :challenge { @dialog = :notebook(@game.trials()) }
 }
+
+pub fn App.highlight_order(edit self, number: Size) { @dialog = :notebook(number) }
+
+pub fn App.close_dialog(edit self) { @dialog = none }
 
 pub fn App.request_quit(edit self) {
   // She's asked just when she has something to lose, and asking changes nothing else.

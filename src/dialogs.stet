@@ -4,7 +4,7 @@ import extra/tui { Style }
 import ./app { App }
 import ./game { Game, Kind }
 import ./generator { Level }
-import ./keyboard { is_either_pressed, is_space_or_enter_pressed }
+import ./keyboard { is_space_or_enter_pressed }
 import ./layout
 
 const story = """
@@ -43,30 +43,43 @@ const fixed_notebook_rows = 4
 
 const muted = Style { dim: true }
 
+// Draws the dialog that's open, if any. Esc and q do the same in all of them.
 pub fn show(edit app: App, window_rows: Size) {
-  match app.dialog {
-    none => {}
-    some(:help) => help(edit app, window_rows)
-    some(:levels(highlighted, kind)) => levels(edit app, highlighted, kind, window_rows)
-    some(:notebook(highlighted)) => notebook(edit app, highlighted, window_rows)
+  dialog = app.dialog else return
+  (name, title, columns, height) = match dialog {
+    :help => ("help", help_title(window_rows), 76, ui.Length.fixed(min(window_rows, help_rows)))
+    :levels(_, _) => ("levels", "New puzzle", 56, ui.Length.fit)
+    :notebook(_) => ("notebook", "Notebook", 56, ui.Length.fit)
   }
+
+  ui.dialog(name, title, width: :fixed(columns), height: height, () => {
+    match dialog {
+      :help => help(edit app)
+      :levels(highlighted, kind) => levels(edit app, highlighted, kind, window_rows)
+      :notebook(highlighted) => notebook(edit app, highlighted, window_rows)
+    }
+
+    if ui.is_pressed(:escape) { app.close_dialog() }
+    if ui.is_pressed(:char('q')) { app.request_quit() }
+  })
+}
+
+fn help_title(window_rows: Size) -> Str {
+  if window_rows < help_rows { "How to play (↑↓ scroll for more)" } else { "How to play" }
+}
+
+fn help(edit app: App) {
+  draw_help()
+  if ui.is_pressed(:char('k')) { ui.scroll_by("instructions", -1) }
+  if ui.is_pressed(:char('j')) { ui.scroll_by("instructions", 1) }
+  if is_space_or_enter_pressed() or ui.is_pressed(:char('?')) { app.close_dialog() }
 }
 
 // In a short window the instructions scroll, and the line that says how to go on stays in sight.
-fn help(edit app: App, window_rows: Size) {
-  rows = min(window_rows, help_rows)
-  title = if rows < help_rows { "How to play (↑↓ scroll for more)" } else { "How to play" }
-  ui.dialog("help", title, width: :fixed(76), height: :fixed(rows), () => {
-    ui.column(gap: 1, padding: (1, 0), () => {
-      ui.scroll("instructions", instructions)
-      ui.label("Press Space to play, or q to quit.", style: muted)
-    })
-
-    if ui.is_pressed(:char('k')) { ui.scroll_by("instructions", -1) }
-    if ui.is_pressed(:char('j')) { ui.scroll_by("instructions", 1) }
-
-    if is_space_or_enter_pressed() or is_either_pressed(:escape, :char('?')) { app.dialog = none }
-    if ui.is_pressed(:char('q')) { app.request_quit() }
+fn draw_help() {
+  ui.column(gap: 1, padding: (1, 0), () => {
+    ui.scroll("instructions", instructions)
+    ui.label("Press Space to play, or q to quit.", style: muted)
   })
 }
 
@@ -94,26 +107,26 @@ fn choose_line(count: Size, highlighted: Size, rows: Size, line: fn(Size) -> Tex
 }
 
 fn levels(edit app: App, highlighted: Level, kind: Kind, window_rows: Size) {
-  ui.dialog("levels", "New puzzle", width: :fixed(56), () => {
-    count = Level.all.size
-    position = choose_line(count, Int(highlighted), count, at => level_line(Level.all[at], app))
-    level = Level.all[position]
-    if level != highlighted { app.dialog = :levels(level, kind) }
-    if ui.is_pressed(:char('c')) {
-      app.dialog = :levels(level, if kind is :practice { :challenge } else { :practice })
-    }
+  level = draw_levels(app, highlighted, kind, window_rows)
+  if level != highlighted { app.highlight_level(level) }
+  if ui.is_pressed(:char('c')) { app.switch_next_kind() }
+  if is_space_or_enter_pressed() { app.request_start(level, kind, window_rows) }
+}
 
-    ui.label(size_warning(level, window_rows), style: Style { color: :yellow })
-    ui.row(() => {
-      ui.label(" Next puzzle: {kind.name}", style: Style { bold: true }, width: :fixed(25))
-      ui.label("c switch", style: muted)
-    })
+// Returns the level that's highlighted now.
+fn draw_levels(app: App, highlighted: Level, kind: Kind, window_rows: Size) -> Level {
+  count = Level.all.size
+  position = choose_line(count, Int(highlighted), count, at => level_line(Level.all[at], app))
+  level = Level.all[position]
 
-    ui.label(" ↑↓ choose  Enter start  Esc back to this puzzle", style: muted)
-    if is_space_or_enter_pressed() { app.request_start(level, kind, window_rows) }
-    if ui.is_pressed(:escape) { app.dialog = none }
-    if ui.is_pressed(:char('q')) { app.request_quit() }
+  ui.label(size_warning(level, window_rows), style: Style { color: :yellow })
+  ui.row(() => {
+    ui.label(" Next puzzle: {kind.name}", style: Style { bold: true }, width: :fixed(25))
+    ui.label("c switch", style: muted)
   })
+
+  ui.label(" ↑↓ choose  Enter start  Esc back to this puzzle", style: muted)
+  level
 }
 
 // This is blank if the level fits, and keeps its row so that the list doesn't jump.
@@ -138,22 +151,22 @@ fn level_line(level: Level, app: App) -> Text {
 }
 
 fn notebook(edit app: App, highlighted: Size, window_rows: Size) {
-  ui.dialog("notebook", "Notebook", width: :fixed(56), () => {
-    count = app.game.notebook.size
-    rows = min(count, window_rows - fixed_notebook_rows)
-    number = choose_line(count, highlighted, rows, at => notebook_line(at, app.game))
-    if number != highlighted { app.dialog = :notebook(number) }
+  number = draw_notebook(app.game, highlighted, window_rows)
+  if number != highlighted { app.highlight_order(number) }
+  if is_space_or_enter_pressed() {
+    app.play(:bring_back(number))
+    app.close_dialog()
+  }
+}
 
-    ui.label("")
-    ui.label(" ↑↓ choose  Enter bring back  Esc close  q quit", style: muted)
-    if is_space_or_enter_pressed() {
-      app.play(:bring_back(number))
-      app.dialog = none
-    }
-
-    if ui.is_pressed(:escape) { app.dialog = none }
-    if ui.is_pressed(:char('q')) { app.request_quit() }
-  })
+// Returns the number of the order that's highlighted now.
+fn draw_notebook(game: Game, highlighted: Size, window_rows: Size) -> Size {
+  count = game.notebook.size
+  rows = min(count, window_rows - fixed_notebook_rows)
+  number = choose_line(count, highlighted, rows, at => notebook_line(at, game))
+  ui.label("")
+  ui.label(" ↑↓ choose  Enter bring back  Esc close  q quit", style: muted)
+  number
 }
 
 fn notebook_line(number: Size, game: Game) -> Text {

@@ -47,7 +47,7 @@ fn main() -> u8 {
     seed,
     if options.challenge { :challenge } else { :practice },
   )
-  app.dialog = :help
+  app.open_help()
   ending = run_on_screen(edit app) catch e {
     return io.report(1, "slang: can't use the terminal: {e}")
   }

@@ -57,7 +57,7 @@ fn play(edit app: App) {
   if ui.is_pressed(:char('t')) { app.request_tip() }
   if ui.is_pressed(:char('b')) { app.open_notebook() }
   if ui.is_pressed(:char('n')) { app.open_levels() }
-  if ui.is_pressed(:char('?')) { app.dialog = :help }
+  if ui.is_pressed(:char('?')) { app.open_help() }
   if ui.is_pressed(:char('q')) { app.request_quit() }
 }
 
