@@ -1,4 +1,4 @@
-// slang [--level N] [--puzzle N]
+// slang [--level N] [--puzzle N] [--challenge]
 //
 // Plays How the Slang Got That Way on the terminal, until the player quits.
 import cli

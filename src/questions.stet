@@ -4,7 +4,7 @@ import extra/tui { Style }
 import ./app { App }
 import ./generator { Level }
 
-// The dialog below has to be drawn too, or it would forget how far it was scrolled.
+// Draws the question that's open, if any, and takes the next key as its answer.
 pub fn show(edit app: App, window_rows: Size) {
   question = app.question else return
   (title, cost) = match question {

@@ -1,14 +1,12 @@
-// The screen as a whole, and what each key does.
+// The screen as a whole, and what each key does on the board.
 import extra/term_ui as ui
-import extra/tui { Style }
 import ./app { App }
 import ./board
 import ./dialogs
-import ./game { Game }
-import ./history { Card }
 import ./keyboard { is_either_pressed, is_space_or_enter_pressed }
-import ./layout { keys_rows, status_rows }
+import ./layout
 import ./questions
+import ./status
 
 // This runs again after every key, so the state is changed only inside a handler.
 pub fn show(edit app: App) {
@@ -21,7 +19,12 @@ pub fn show(edit app: App) {
       if ui.is_pressed(:char('q')) { ui.quit() }
     } else {
       // The instructions fill most of the screen, and scraps of the board would only clutter them.
-      if app.dialog != :help { play(edit app) }
+      if app.dialog != :help {
+        draw_play(app)
+        handle_keys(edit app)
+      }
+
+      // A dialog is drawn even under a question, or it would forget how far it was scrolled.
       dialogs.show(edit app, rows)
       questions.show(edit app, rows)
     }
@@ -30,7 +33,7 @@ pub fn show(edit app: App) {
   if app.has_quit { ui.quit() }
 }
 
-fn play(edit app: App) {
+fn draw_play(app: App) {
   ui.row(height: :fill, () => {
     ui.spacer()
     ui.column(width: :fixed(layout.columns), () => {
@@ -38,13 +41,14 @@ fn play(edit app: App) {
         board.draw(edit frame, app)
       })
 
-      ui.column(height: :fixed(status_rows), padding: (1, 0), () => status(app.game))
-      ui.column(height: :fixed(keys_rows), padding: (1, 0), () => key_line(app.game))
+      status.draw(app.game)
     })
 
     ui.spacer()
   })
+}
 
+fn handle_keys(edit app: App) {
   if is_either_pressed(:up, :char('k')) { app.play(:move(:earlier)) }
   if is_either_pressed(:down, :char('j')) { app.play(:move(:later)) }
   if is_either_pressed(:home, :char('g')) { app.play(:move_to_end(:earlier)) }
@@ -59,83 +63,4 @@ fn play(edit app: App) {
   if ui.is_pressed(:char('n')) { app.open_levels() }
   if ui.is_pressed(:char('?')) { app.open_help() }
   if ui.is_pressed(:char('q')) { app.request_quit() }
-}
-
-fn status(game: Game) {
-  summary = if game.is_untried() {
-    "Not tried yet. Press r to run this order."
-  } else {
-    step_summary(game)
-  }
-
-  ui.label(summary, style: Style { color: :yellow })
-  ui.row(() => {
-    if game.order_wins() {
-      ui.label("{announcement(game)} Press n for more.", style: Style { color: :green, bold: true })
-    } else if not game.is_untried() {
-      matching = game.puzzle.count_explained(game.timeline)
-      ui.label("Words that match the later glossary: {matching} of {game.puzzle.entries.size}")
-    }
-
-    if game.kind is :challenge {
-      ui.label("Trials: {game.trials()}", align: :right, width: :fill)
-    }
-  })
-}
-
-fn announcement(game: Game) -> Text {
-  if game.score() is some(score) {
-    help = if score.tips == 0 { "" } else { " {with_tips(score.tips)}" }
-    "Solved in {score.trials.with_noun("trial", "trials")}{help}! {"★".repeat(score.stars())}"
-  } else {
-    help = if game.tips_taken == 0 { "unaided" } else { with_tips(game.tips_taken) }
-    "Solved {help}! That's how the slang got that way."
-  }
-}
-
-fn with_tips(count: Size) -> Text { "with {count.with_noun("tip", "tips")}" }
-
-fn step_summary(game: Game) -> Text {
-  match game.current_event() {
-    none => "This is how the city spoke at first. Step down to watch each card pass."
-    some(:arrival(meaning)) =>
-      "The word for '{meaning}' joins here, so only the cards below can change it."
-    some(:change(card)) => card_summary(card, game)
-  }
-}
-
-fn card_summary(card: Card, game: Game) -> Text {
-  changes = game.puzzle.entries.filter_map(entry => {
-    if game.effect_on(entry.origin) is :changed(change) { change } else { none }
-  })
-
-  letter = game.puzzle.letter(card)
-  if changes.is_empty() { return "{letter} finds no word to change here." }
-
-  created = game.puzzle.letters(changes.flat_map(change => change.created))
-  destroyed = game.puzzle.letters(changes.flat_map(change => change.destroyed))
-  var summary = "{letter} changes {changes.size.with_noun("word", "words")}."
-  if not created.is_empty() { summary.add(" Chances created: +{created}.") }
-  if not destroyed.is_empty() { summary.add(" Chances destroyed: -{destroyed}.") }
-  summary
-}
-
-// A challenge's keys fill the line, so some have shorter names.
-fn key_line(game: Game) {
-  var keys: List<(Str, Str)> = [
-    ("↑↓", if game.is_holding { "move" } else { "step" }),
-    ("Space", if game.is_holding { "put down" } else { "pick up" }),
-  ]
-  match game.kind {
-    :practice => keys.push(("←→", "follow word"))
-    :challenge => keys.extend([("←→", "word"), ("r", "run"), ("b", "notes")])
-  }
-
-  keys.extend([("t", "tip"), ("n", "new"), ("?", "help"), ("q", "quit")])
-  runs = keys.flat_map(((key, action)) => [
-    tui.Run { text: key, style: Style { bold: true } },
-    tui.Run { text: " {action}", style: Style { dim: true } },
-    tui.Run { text: "  ", style: Style { dim: true } },
-  ])
-  ui.styled_text(runs[..runs.size - 1], wraps: false)
 }
