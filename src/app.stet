@@ -155,7 +155,7 @@ pub fn App.request_start(edit self, level: Level, kind: Kind, window_rows: Size)
     @level == level and @seed == (old @seed) +% 1 and @game.kind == kind and @question is none
   }
 
-  if @game.is_under_way() and layout.rows_for_level(level) <= window_rows {
+  if @game.is_under_way() and layout.level_fits(level, window_rows) {
     @question = :start(level, kind)
   } else {
     @start(level, kind, window_rows)
@@ -211,7 +211,7 @@ fn App.start(edit self, level: Level, kind: Kind, window_rows: Size) {
       and @best_stars(other) == (old self).best_stars(other)
   }
 
-  if window_rows < layout.rows_for_level(level) { return }
+  if not layout.level_fits(level, window_rows) { return }
 
   self = App { ..App.new(level, @seed +% 1, kind), ticks: @ticks }
 }

@@ -33,7 +33,7 @@ const later_at = 66
 const verdict_at = 78
 
 pub fn draw(edit frame: Frame, app: App) {
-  gap = if frame.rows >= layout.board_rows(app.game) + 3 { 1 } else { 0 }
+  gap = if frame.rows >= layout.spaced_board_rows(app.game) { 1 } else { 0 }
   draw_title(edit frame, app)
   draw_timeline(edit frame, 1 + gap, app)
   draw_story(edit frame, 1 + gap, app.game)

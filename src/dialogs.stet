@@ -35,11 +35,27 @@ const details = """
   Win a challenge in one trial for ★★★, or in two or three for ★★. More trials, or any tip, earn ★. In the list of levels, c switches the next puzzle between practice and challenge.
   """
 
-// The height of the instructions, with their box, when all of them are shown.
-const help_rows = 39
+const help_columns = 76
+const list_columns = 56
 
-// The notebook's box, its line of keys, and the blank row above that.
-const fixed_notebook_rows = 4
+// What `ui.dialog` and `ui.scroll` keep for themselves. A box has a border all around, and a blank
+// column inside it on each side. The scroll bar has its column even when it isn't drawn.
+const box_rows = 2
+const box_columns = 4
+const scroll_bar_columns = 1
+
+// The box, the line of keys at its bottom, and the blank row above that.
+const fixed_rows = box_rows + 2
+
+// The instructions have one more blank column on each side.
+const help_padding = 1
+const help_text_columns = help_columns - box_columns - 2 * help_padding - scroll_bar_columns
+
+// The height of the instructions' box when all of them are shown. It follows `instructions`, which
+// has a blank row above and below the keys.
+const help_rows = fixed_rows + wrapped_rows(story) + 1 + keys.size + 1 + wrapped_rows(details)
+
+fn wrapped_rows(text: Str) -> Size { tui.wrap([tui.Run { text }], help_text_columns).size }
 
 const muted = Style { dim: true }
 
@@ -47,9 +63,10 @@ const muted = Style { dim: true }
 pub fn show(edit app: App, window_rows: Size) {
   dialog = app.dialog else return
   (name, title, columns, height) = match dialog {
-    :help => ("help", help_title(window_rows), 76, ui.Length.fixed(min(window_rows, help_rows)))
-    :levels(_, _) => ("levels", "New puzzle", 56, ui.Length.fit)
-    :notebook(_) => ("notebook", "Notebook", 56, ui.Length.fit)
+    :help =>
+      ("help", help_title(window_rows), help_columns, ui.Length.fixed(min(window_rows, help_rows)))
+    :levels(_, _) => ("levels", "New puzzle", list_columns, ui.Length.fit)
+    :notebook(_) => ("notebook", "Notebook", list_columns, ui.Length.fit)
   }
 
   ui.dialog(name, title, width: :fixed(columns), height: height, () => {
@@ -77,7 +94,7 @@ fn help(edit app: App) {
 
 // In a short window the instructions scroll, and the line that says how to go on stays in sight.
 fn draw_help() {
-  ui.column(gap: 1, padding: (1, 0), () => {
+  ui.column(gap: 1, padding: (help_padding, 0), () => {
     ui.scroll("instructions", instructions)
     ui.label("Press Space to play, or q to quit.", style: muted)
   })
@@ -131,10 +148,9 @@ fn draw_levels(app: App, highlighted: Level, kind: Kind, window_rows: Size) -> L
 
 // This is blank if the level fits, and keeps its row so that the list doesn't jump.
 fn size_warning(level: Level, window_rows: Size) -> Text {
-  needed_rows = layout.rows_for_level(level)
-  if window_rows >= needed_rows { return "" }
+  if layout.level_fits(level, window_rows) { return "" }
 
-  " Level {level.number()} needs a window of {layout.columns} by {needed_rows}."
+  " Level {level.number()} needs a window of {layout.columns} by {layout.rows_for_level(level)}."
 }
 
 fn level_line(level: Level, app: App) -> Text {
@@ -162,7 +178,7 @@ fn notebook(edit app: App, highlighted: Size, window_rows: Size) {
 // Returns the number of the order that's highlighted now.
 fn draw_notebook(game: Game, highlighted: Size, window_rows: Size) -> Size {
   count = game.notebook.size
-  rows = min(count, window_rows - fixed_notebook_rows)
+  rows = min(count, window_rows - fixed_rows)
   number = choose_line(count, highlighted, rows, at => notebook_line(at, game))
   ui.label("")
   ui.label(" ↑↓ choose  Enter bring back  Esc close  q quit", style: muted)

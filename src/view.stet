@@ -37,7 +37,7 @@ fn draw_play(app: App) {
   ui.row(height: :fill, () => {
     ui.spacer()
     ui.column(width: :fixed(layout.columns), () => {
-      ui.canvas(height: :at_most(layout.board_rows(app.game) + 3), (edit frame) => {
+      ui.canvas(height: :at_most(layout.spaced_board_rows(app.game)), (edit frame) => {
         board.draw(edit frame, app)
       })
 
