@@ -1,4 +1,4 @@
-// Invents words, and judges which are fit to print.
+// Invents words, and judges which are easy to say.
 import random { Rng }
 import ./words { Word, is_vowel }
 
@@ -30,34 +30,11 @@ pub fn coin_word(edit rng: Rng) -> Word {
   }
 }
 
-// The first version's rude spellings. Every puzzle's number depends on them, so leave them be.
-const first_unwanted = [
-  "anal", "anus", "dik", "kike", "kok", "kum", "kunt", "nazi", "paki", "pedo", "penis", "pis",
-  "porn", "puta", "puto", "rape", "semen", "tard", "tit", "turd",
-]
+// It has at least three letters, none of them doubled, and no three consonants in a row. Two at its
+// end begin with l, n, r or s. Puzzle numbers depend on this too.
+pub fn is_sayable(word: [u8]) -> Bool {
+  if word.size < 3 { return false }
 
-const added_unwanted = [
-  "darki", "dildo", "lesbo", "lezo", "mulato", "sambo", "slut", "sodom", "spaz", "spik", "vulva",
-]
-
-// Random syllables now and then spell a slur or an obscenity.
-pub const unwanted = first_unwanted[..] + added_unwanted
-
-// A word in a glossary should be easy to say, and shouldn't be rude.
-pub fn is_presentable(word: [u8]) -> Bool {
-  is_worth_trying(word) and not unwanted.any(part => word.contains(part))
-}
-
-// The search for a puzzle has to try just the words that it always did. Passing over one more would
-// change its later draws, and so puzzles that never had that word. A finished puzzle is thrown away
-// instead, if any of its words isn't presentable.
-pub fn is_worth_trying(word: [u8]) -> Bool {
-  word.size >= 3 and is_sayable(word) and not first_unwanted.any(part => word.contains(part))
-}
-
-// It has no doubled letter and no three consonants in a row, and two at its end begin with l, n, r
-// or s.
-fn is_sayable(word: [u8]) -> Bool {
   for at in 1..word.size {
     if word[at] == word[at - 1] { return false }
     if is_vowel(word[at]) or is_vowel(word[at - 1]) { continue }
@@ -73,28 +50,13 @@ fn is_sayable(word: [u8]) -> Bool {
   true
 }
 
-pub const old_meanings: List<Text> = [
-  "bread", "river", "money", "friend", "police", "rain", "boss", "coffee", "shoes", "gossip",
-  "bridge", "rent", "cat", "dance", "trouble", "sleep", "market", "liar", "soup", "luck",
-  "hat", "pigeon", "kiss", "debt", "alley", "moon", "fool", "song", "boat", "secret",
-]
-
-// Late words name things that came to the city late.
-pub const new_meanings: List<Text> = [
-  "tram", "radio", "cinema", "neon", "scooter", "jukebox", "subway", "phone", "lift", "taxi",
-]
-
 test "a coined word is short, and has one to three syllables" (seed: u32) {
   var rng = random.new(seed)
   word = coin_word(edit rng)
   expect 3 <= word.size <= 7 and 1 <= words.syllable_count(word) <= 3
 }
 
-test "awkward and rude words aren't presentable" {
-  expect is_presentable(each("kam", "kantel", "mart", "kaio"))
-  expect not is_presentable(each("ka", "kalla", "bartko", "kapt", "karl", "bonazi"))
-}
-
-test "a meaning names one word" {
-  expect Set.of(old_meanings + new_meanings).size == old_meanings.size + new_meanings.size
+test "awkward words aren't sayable" {
+  expect is_sayable(each("kam", "kantel", "mart", "kaio"))
+  expect not is_sayable(each("ka", "kalla", "bartko", "kapt", "karl"))
 }

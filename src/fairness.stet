@@ -1,8 +1,9 @@
 // What makes a puzzle fair to deal. The generator aims at these rules as it searches, but they're
 // judged here, on the finished puzzle, so that they hold however the search is changed.
-import ./coining { is_presentable }
+import ./coining { is_sayable }
 import ./history { Event, Origin, changed_by }
 import ./puzzle { Entry, Puzzle, reproduces }
+import ./rudeness { passes_both_lists }
 
 // A word that more cards than this have changed is too hard to read as a clue.
 pub const max_changes_per_word = 4
@@ -52,10 +53,13 @@ pub fn is_fair(puzzle: Puzzle) -> Bool {
     }
   }
 
-  // None is rude.
+  // None is hard to say, or rude.
   claim if result {
     every entry in entries {
-      is_presentable(entry.origin.word) and is_presentable(entry.target)
+      is_sayable(entry.origin.word)
+        and is_sayable(entry.target)
+        and passes_both_lists(entry.origin.word)
+        and passes_both_lists(entry.target)
     }
   }
 
@@ -94,8 +98,10 @@ fn is_fair_clue(entry: Entry, history: [Event]) -> Bool {
   }
 
   1 <= count_changes(origin, history) <= max_changes_per_word
-    and is_presentable(origin.word)
-    and is_presentable(entry.target)
+    and is_sayable(origin.word)
+    and is_sayable(entry.target)
+    and passes_both_lists(origin.word)
+    and passes_both_lists(entry.target)
 }
 
 // The word was in the city before the event at this position, and is spelled otherwise after it.

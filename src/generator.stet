@@ -1,12 +1,14 @@
 // Makes puzzles. It draws cards in their real order, and then looks for words that tell that order
 // apart from the others.
 import random { Rng }
-import ./coining { coin_word, is_worth_trying }
+import ./coining { coin_word, is_sayable }
 import ./deck { HandSize }
 import ./fairness { is_fair, max_changes_per_word }
 import ./fashions { Fashion }
 import ./history { Event, Origin }
+import ./meanings { new_meanings, old_meanings }
 import ./puzzle { Puzzle }
+import ./rudeness { passes_first_list }
 import ./words { Word }
 
 // `max_orders` is how many orders of the cards may win, since some pairs never affect each other.
@@ -40,7 +42,7 @@ pub fn generate(level: Level, seed: u32) -> Puzzle {
 
   // Neither glossary has a spelling that the screen would mask.
   claim every entry in result.entries {
-    every rude in coining.unwanted {
+    every rude in rudeness.both_lists {
       not entry.origin.word.contains(rude) and not entry.target.contains(rude)
     }
   }
@@ -56,7 +58,7 @@ fn try_to_generate(level: Level, edit rng: Rng) -> Puzzle? {
   hand = deck.draw_hand(level.cards, edit rng)
   var search = Search { fashions: hand.map(card => card.fashion), orders: all_orders(hand.size) }
   var origins = List<Origin>()
-  for meaning in rng.sample(coining.old_meanings, level.old_words) {
+  for meaning in rng.sample(old_meanings, level.old_words) {
     origins.push(Origin { meaning, word: try search.add_old_word(edit rng) })
   }
 
@@ -69,7 +71,7 @@ fn try_to_generate(level: Level, edit rng: Rng) -> Puzzle? {
   var gaps = rng.sample(List.filled_by(hand.size - 1, at => at + 1), level.late_words)
   gaps.sort()
   var late = List<Origin>()
-  for index, meaning in rng.sample(coining.new_meanings, level.late_words) {
+  for index, meaning in rng.sample(new_meanings, level.late_words) {
     word = try search.add_late_word(gaps[index], edit rng)
     late.push(Origin { meaning, word, is_late: true })
     history.insert(gaps[index] + index, :arrival(meaning))
@@ -119,8 +121,10 @@ fn Search.candidates(self, missed: Size, edit rng: Rng) -> List<Clue> {
   var clues = List<Clue>()
   for _ in 0..candidates_per_word {
     clue = follow(coin_word(edit rng), @fashions[missed..])
-    is_fresh =
-      [clue.word, clue.target].all(word => is_worth_trying(word) and not @spellings.has(word))
+    is_fresh = [clue.word, clue.target].all(word => {
+      is_sayable(word) and passes_first_list(word) and not @spellings.has(word)
+    })
+
     if is_fresh and clue.target != clue.word and clue.changes <= max_changes_per_word {
       clues.push(clue)
     }

@@ -43,7 +43,7 @@ fn expect_size_and_history(level: Level, puzzle: Puzzle) {
 
   spellings = puzzle.entries.flat_map(entry => [entry.origin.word, entry.target])
   expect Set.of(spellings).size == spellings.size
-  expect spellings.all(word => coining.is_presentable(word) and not has_rude_spelling(word))
+  expect spellings.all(word => is_sayable(word) and not has_rude_spelling(word))
 }
 
 fn expect_deal_explains_at_most_half(puzzle: Puzzle) {

@@ -1,6 +1,6 @@
 // How a word is put on the screen. The glossaries have no rude spellings, but the cards can make
 // one on the way, in too many puzzles to throw them all away. Its vowels are printed as blanks.
-import ./coining { unwanted }
+import ./rudeness
 import ./words { has_vowel, is_vowel, spelling, syllables }
 
 pub fn printed(word: [u8]) -> Text { spelling(masked(word)) }
@@ -19,7 +19,7 @@ pub fn dotted(word: [u8]) -> Text {
 
 fn masked(word: [u8]) -> List<u8> {
   // No rude spelling is left.
-  claim every rude in unwanted { not result.contains(rude) }
+  claim every rude in rudeness.both_lists { not result.contains(rude) }
 
   // She can still tell which letters are vowels, and so where the syllables are.
   claim result.size == word.size
@@ -28,12 +28,12 @@ fn masked(word: [u8]) -> List<u8> {
   }
 
   // No other word loses a letter.
-  claim if every rude in unwanted { not word.contains(rude) } { result == word }
+  claim if every rude in rudeness.both_lists { not word.contains(rude) } { result == word }
 
   // This is why a blank breaks up every rude spelling, and never makes another.
-  prove every rude in unwanted { has_vowel(rude) and not rude.has('_') }
+  prove every rude in rudeness.both_lists { has_vowel(rude) and not rude.has('_') }
   List.filled_by(word.size, at => {
-    is_hidden = is_vowel(word[at]) and unwanted.any(rude => is_inside(rude, word, at))
+    is_hidden = is_vowel(word[at]) and rudeness.both_lists.any(rude => is_inside(rude, word, at))
     if is_hidden { '_' } else { word[at] }
   })
 }

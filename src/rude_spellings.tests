@@ -1,7 +1,7 @@
 // The rude spellings as the project's owner gave them. The tests judge by these and not by the
 // program's own list, so that they notice one that it lacks.
-import ./coining
 import ./generator { Level }
+import ./rudeness
 
 pub const rude_spellings = [
   "anal", "anus", "darki", "dik", "dildo", "kike", "kok", "kum", "kunt", "lesbo", "lezo", "mulato",
@@ -25,5 +25,5 @@ pub const replaced_puzzles: List<(Level, u32)> = [
 ]
 
 test "the program's list has just these spellings" {
-  expect Set.of(coining.unwanted) == Set.of(rude_spellings)
+  expect Set.of(rudeness.both_lists) == Set.of(rude_spellings)
 }

@@ -1,4 +1,4 @@
-// No rude spelling reaches the screen.
+// The lists of rude spellings, and that none of those reaches the screen.
 import extra/term_ui as ui
 import ./app { App }
 import ./generator
@@ -10,6 +10,13 @@ import ./rude_spellings { rude_spellings }
 import ./samples { clip, ending, lisp, origins, tram }
 import ./screens { has_line, render, screen_of }
 import ./words
+
+test "a spelling that was added passes the first list, and no rude one passes both" {
+  harmless = each("kam", "kantel", "mart", "kaio")
+  expect passes_first_list(harmless) and passes_both_lists(harmless)
+  expect not passes_first_list("bonazi") and not passes_both_lists("bonazi")
+  expect passes_first_list("sambol") and not passes_both_lists("sambol")
+}
 
 test "a rude spelling isn't shown as what a word ends up as" {
   (number, rude) = each((u32(292), "nazi"), (u32(473), "penis"), (u32(678), "rape"))
